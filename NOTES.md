@@ -1,0 +1,15 @@
+# Notes
+
+## Open questions about the spec
+- **What is "a smaller bracket" when there's no room to make one?** Two evaluations only look at the endpoints, so a budget below 3 is refused wherever there's narrowing to do. Endpoints that are already neighbors, or within the tolerance, come back as they are.
+- **Which boundary does "a linear scan" find when several integers hit the target?** We take the scan to run from `from` toward `to`, so the answer is the hit nearest `from`. Swap the endpoints to get the other end of the run.
+- **How small is "a small multiple"?** We take it to be twice plain bisection's worst case, plus four evaluations.
+
+## Rules that must always hold
+1. An answer never lies: the function really equals the target at an exact hit, and its values at a bracket's ends really straddle the target, even when the budget ran out.
+2. A bracket is inside the one that I gave, and smaller unless mine was already narrow enough. My function is never called outside my endpoints.
+3. My function is never called more often than the limit that I was told beforehand, or than my budget.
+4. If my budget covers that limit, the search finishes: integers end as neighbors, and floats within my tolerance.
+5. For a monotone function, the integer search finds the boundary that a linear scan finds, anywhere in the integer range.
+6. The float search never costs more than a small multiple of plain bisection's worst case, whatever my function does.
+7. Bad endpoints and NaNs are reported as errors, and a search with nothing wrong in it is never refused.
