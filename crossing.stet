@@ -3,6 +3,9 @@
 
 pub module
 
+// The default budget, which leaves only the search's own evaluation limit.
+pub const unlimited: Int = Int.max_value()
+
 // An input of the function, with the value that the function gave for it.
 pub data Point<X, Y> { x: X, value: Y }
 
@@ -13,9 +16,12 @@ pub data Bracket<X, Y> { below: Point<X, Y>, above: Point<X, Y> }
 
 // - `exact`: the function equals the target there.
 // - `narrowed`: the search finished, and neither end equals the target.
-pub type Answer<X, Y> = exact(X) | narrowed(Bracket<X, Y>)
+// - `out_of_budget`: the narrowest bracket that the budget paid for. In an integer search, the end
+//   that's nearer to `to` may equal the target, since it isn't yet known to be the first hit.
+pub type Answer<X, Y> = exact(X) | narrowed(Bracket<X, Y>) | out_of_budget(Bracket<X, Y>)
 
-pub type Problem<X> = both_below | both_above | nan_target | nan_value(X)
+// `budget_below` holds the smallest budget that would have been accepted.
+pub type Problem<X> = both_below | both_above | nan_target | nan_value(X) | budget_below(Int)
 
 Problem<X: Shown> is Shown {
   fn text(self) -> Text {
@@ -24,6 +30,7 @@ Problem<X: Shown> is Shown {
       :both_above => "the function is above the target at both endpoints"
       :nan_target => "the target is NaN"
       :nan_value(x) => "the function is NaN at {x}"
+      :budget_below(least) => "the budget has to be at least {least} evaluations"
     }
   }
 }
@@ -38,17 +45,23 @@ pub fn Bracket.high<X: Ordered + Plain, Y>(self) -> X {
   if @below.x < @above.x { @above.x } else { @below.x }
 }
 
+// Returns the most calls that `find_int` can make to its function, which is never more than 66.
+pub fn int_evaluation_limit(from: Int, to: Int) -> Int { 2 + halvings(distance(from, to)) }
+
 // Bisects the integers between `from` and `to`, which may be any Ints, in either order.
 //
 // If `f` is monotone, this finds the first x at which a scan from `from` toward `to` would reach or
-// pass the target. A failure of `f` ends the search, and is passed on.
+// pass the target. It calls `f` at most `budget` times, counting the endpoints. A failure of `f`
+// ends the search, and is passed on.
 pub fn find_int<Y: Ordered + Copy + Owned, E>(
   f: fn(Int) -> Y fails E,
   target: Y,
   from: Int,
   to: Int,
+  budget: Int = unlimited,
 ) -> Answer<Int, Y> fails Problem<Int> | E {
   if is_nan(target) { fail Problem<Int>.nan_target }
+  check_budget<Int>(budget, int_evaluation_limit(from, to))
 
   var near = evaluate(f, from)
   if near.value == target { return :exact(from) }
@@ -56,8 +69,12 @@ pub fn find_int<Y: Ordered + Copy + Owned, E>(
   check_sides(near, far, target)
 
   // A hit doesn't end the search, since there may be another that's nearer to `from`.
+  var used = 2
   while distance(near.x, far.x) > 1 {
+    if used == budget { return :out_of_budget(bracket_of(near, far)) }
+
     middle = evaluate(f, midpoint(near.x, far.x))
+    used += 1
     if is_same_side(middle.value, near.value, target) { near = middle } else { far = middle }
   }
 
@@ -78,6 +95,12 @@ fn is_same_side<Y: Ordered>(a: Y, b: Y, target: Y) -> Bool {
   (a < target and b < target) or (a > target and b > target)
 }
 
+// The endpoints take two evaluations, and it takes a third to answer with a smaller bracket.
+fn check_budget<X: Plain>(budget: Int, limit: Int) fails Problem<X> {
+  least = min(3, limit)
+  if budget < least { fail Problem<X>.budget_below(least) }
+}
+
 fn check_sides<X: Plain, Y: Ordered>(a: Point<X, Y>, b: Point<X, Y>, target: Y) fails Problem<X> {
   if is_same_side(a.value, b.value, target) {
     fail if a.value < target { Problem<X>.both_below } else { Problem<X>.both_above }
@@ -92,3 +115,8 @@ fn bracket_of<X, Y: Ordered>(take a: Point<X, Y>, take b: Point<X, Y>) -> Bracke
 fn distance(a: Int, b: Int) -> u64 { u64((i128(a) - b).abs()) }
 
 fn midpoint(a: Int, b: Int) -> Int { Int((i128(a) + b) / 2) }
+
+// Returns how many bisections it can take to get from this many gaps down to one.
+fn halvings(gaps: u64) -> Int {
+  if gaps <= 1 { 0 } else { (gaps - 1).bit_width() }
+}

@@ -1,4 +1,5 @@
-import crossing { Answer, Bracket, Point, find_int }
+import crossing { Answer, Bracket, Point, find_int, int_evaluation_limit }
+import random
 
 const lowest = Int.min_value()
 const highest = Int.max_value()
@@ -106,4 +107,80 @@ test "a monotone function gives what a linear scan gives" (first: Level, rest: L
       expect find_int(x => values[x], target, from, to) fails :both_above
     }
   }
+}
+
+test "the limit is the two endpoints and one evaluation for each halving" {
+  expect int_evaluation_limit(5, 5) == 2 and int_evaluation_limit(5, 6) == 2
+  expect int_evaluation_limit(0, 2) == 3
+  expect int_evaluation_limit(0, 1024) == 12 and int_evaluation_limit(1025, 0) == 13
+  expect int_evaluation_limit(lowest, highest) == 66
+}
+
+test "some function needs the whole limit, and none needs more" {
+  width = each(1..70)
+  var worst = 0
+  for jump in 1..=width {
+    var calls = 0
+    _ = find_int(x => {
+      calls += 1
+      x >= jump
+    }, true, 0, width)
+
+    worst = max(worst, calls)
+  }
+
+  expect worst == int_evaluation_limit(0, width)
+}
+
+test "a budget that runs out leaves the bracket that was reached" {
+  expect find_int(x => x * x, 50, 0, 100, budget: 3) == :out_of_budget(between((0, 0), (50, 2500)))
+  expect find_int(x => x / 10, 5, 0, 100, budget: 4) == :out_of_budget(between((25, 2), (50, 5)))
+  expect find_int(x => x * x, 50, 0, 100, budget: 9) == :narrowed(between((7, 49), (8, 64)))
+}
+
+test "a budget that can't narrow anything is refused before any call" {
+  expect find_int(_ => panic("called"), 1, 0, 9, budget: each(lowest, 0, 2)) fails :budget_below(3)
+  expect find_int(x => 2 * x, 1, 0, 1, budget: 1) fails :budget_below(2)
+  expect find_int(x => 2 * x, 1, 0, 1, budget: 2) == :narrowed(between((0, 0), (1, 2)))
+}
+
+type Budget = Int where 3 <= it <= 70
+
+test "a function with many crossings gets a true answer within its budget" (
+  from: Int,
+  to: Int,
+  seed: u64,
+  budget: Budget,
+) {
+  if from == to { return }
+
+  var tried = List<Int>()
+  answer = find_int(x => {
+    tried.push(x)
+    noise(x, from, to, seed)
+  }, 0, from, to, budget)
+
+  limit = int_evaluation_limit(from, to)
+  expect tried.size <= min(budget, limit)
+  expect tried.all(x => min(from, to) <= x <= max(from, to) and tried.count(n => n == x) == 1)
+  match answer {
+    :exact(x) => expect noise(x, from, to, seed) == 0
+    :narrowed(bracket) => {
+      expect noise(bracket.below.x, from, to, seed) < 0 < noise(bracket.above.x, from, to, seed)
+      expect bracket.low() + 1 == bracket.high()
+    }
+    :out_of_budget(bracket) => {
+      expect noise(bracket.below.x, from, to, seed) < 0 <= noise(bracket.above.x, from, to, seed)
+      expect tried.size == budget and budget < limit
+      expect bracket.low() > min(from, to) or bracket.high() < max(from, to)
+    }
+  }
+}
+
+// Is below 0 at `from`, above it at `to`, and random in between.
+fn noise(x: Int, from: Int, to: Int, seed: u64) -> Int {
+  if x == from { return -1 }
+  if x == to { return 1 }
+  var rng = random.new(seed ^ u64.wrap(x))
+  rng.below(5) - 2
 }
