@@ -3,6 +3,8 @@
 
 pub module
 
+part terms
+
 // The default budget, which leaves only the search's own evaluation limit.
 pub const unlimited: Int = Int.max_value()
 
@@ -46,7 +48,13 @@ pub fn Bracket.high<X: Ordered + Plain, Y>(self) -> X {
 }
 
 // Returns the most calls that `find_int` can make to its function, which is never more than 66.
-pub fn int_evaluation_limit(from: Int, to: Int) -> Int { 2 + halvings(distance(from, to)) }
+pub fn int_evaluation_limit(from: Int, to: Int) -> Int {
+  claim 2 <= result <= 66
+  claim max(from - to, to - from) <= 1 << (result - 2)
+  claim result == 2 or max(from - to, to - from) > 1 << (result - 3)
+
+  2 + halvings(distance(from, to))
+}
 
 // Bisects the integers between `from` and `to`, which may be any Ints, in either order.
 //
@@ -60,6 +68,26 @@ pub fn find_int<Y: Ordered + Copy + Owned, E>(
   to: Int,
   budget: Int = unlimited,
 ) -> Answer<Int, Y> fails Problem<Int> | E {
+  spec limit = int_evaluation_limit(from, to)
+
+  claim if succeeds {
+    is_true_of(result, f, target) and is_within(result, from, to)
+  }
+
+  claim if succeeds and result is :narrowed(Bracket { below, above }) {
+    below.x == above.x + 1 or above.x == below.x + 1
+  }
+
+  claim if succeeds and result is :exact(x) and x != from {
+    f(from) != target and f(if from < to { x - 1 } else { x + 1 }) != target
+  }
+
+  claim if succeeds and result is :out_of_budget(_) { evaluate.calls.size == budget < limit }
+  claim if succeeds and limit > 2 { is_smaller(result, from, to) }
+  claim evaluate.calls.size <= min(limit, max(budget, 0))
+  claim before evaluate<Int, Y>(_, x) { is_between(x, from, to) }
+  claim terminates
+
   if is_nan(target) { fail Problem<Int>.nan_target }
   check_budget<Int>(budget, int_evaluation_limit(from, to))
 
@@ -71,6 +99,15 @@ pub fn find_int<Y: Ordered + Copy + Owned, E>(
   // A hit doesn't end the search, since there may be another that's nearer to `from`.
   var used = 2
   while distance(near.x, far.x) > 1 {
+    invariant near.value == f(near.x) and far.value == f(far.x)
+    invariant near.value < target <= far.value or near.value > target >= far.value
+    invariant from <= near.x < far.x <= to or from >= near.x > far.x >= to
+    invariant used == 2 or near.x != from or far.x != to
+    invariant used > 2 or near.x == from and far.x == to
+    invariant evaluate.calls.size == used and 2 <= used <= budget
+    invariant used + halvings(distance(near.x, far.x)) <= limit
+    decreases limit - used
+
     if used == budget { return :out_of_budget(bracket_of(near, far)) }
 
     middle = evaluate(f, midpoint(near.x, far.x))

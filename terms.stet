@@ -1,0 +1,41 @@
+// The terms that the searches' claims are written in. None of this runs.
+
+part of crossing
+
+// The answer's values are the function's own, and they hit or straddle the target.
+pub spec fn is_true_of<X: Plain, Y: Ordered, E>(
+  answer: Answer<X, Y>,
+  f: fn(X) -> Y fails E,
+  target: Y,
+) -> Bool fails E {
+  match answer {
+    :exact(x) => f(x) == target
+    :narrowed(Bracket { below, above }) => {
+      below.value == f(below.x) < target < f(above.x) == above.value
+    }
+    :out_of_budget(Bracket { below, above }) => {
+      below.value == f(below.x) <= target <= f(above.x) == above.value and below.value < above.value
+    }
+  }
+}
+
+pub spec fn is_within<X: Ordered, Y>(answer: Answer<X, Y>, from: X, to: X) -> Bool {
+  match answer {
+    :exact(x) => is_between(x, from, to)
+    :narrowed(bracket) | :out_of_budget(bracket) => {
+      is_between(bracket.below.x, from, to) and is_between(bracket.above.x, from, to)
+    }
+  }
+}
+
+// The answer is a hit, or at least one of its ends has moved off the endpoints.
+pub spec fn is_smaller<X: Ordered, Y>(answer: Answer<X, Y>, from: X, to: X) -> Bool {
+  match answer {
+    :exact(_) => true
+    :narrowed(Bracket { below, above }) | :out_of_budget(Bracket { below, above }) => {
+      (below.x != from and below.x != to) or (above.x != from and above.x != to)
+    }
+  }
+}
+
+pub spec fn is_between<X: Ordered>(x: X, a: X, b: X) -> Bool { a <= x <= b or b <= x <= a }
