@@ -3,7 +3,7 @@
 
 pub module
 
-part terms
+part floats, terms
 
 // The default budget, which leaves only the search's own evaluation limit.
 pub const unlimited: Int = Int.max_value()
@@ -22,16 +22,24 @@ pub data Bracket<X, Y> { below: Point<X, Y>, above: Point<X, Y> }
 //   that's nearer to `to` may equal the target, since it isn't yet known to be the first hit.
 pub type Answer<X, Y> = exact(X) | narrowed(Bracket<X, Y>) | out_of_budget(Bracket<X, Y>)
 
-// `budget_below` holds the smallest budget that would have been accepted.
-pub type Problem<X> = both_below | both_above | nan_target | nan_value(X) | budget_below(Int)
+pub type Problem<X> =
+  | both_below
+  | both_above
+  | endpoint_not_finite
+  | nan_target
+  | nan_value(X)  // It holds the x that the function was given.
+  | bad_tolerance
+  | budget_below(Int)  // It holds the smallest budget that would have been accepted.
 
 Problem<X: Shown> is Shown {
   fn text(self) -> Text {
     match self {
       :both_below => "the function is below the target at both endpoints"
       :both_above => "the function is above the target at both endpoints"
+      :endpoint_not_finite => "an endpoint is infinite or NaN"
       :nan_target => "the target is NaN"
       :nan_value(x) => "the function is NaN at {x}"
+      :bad_tolerance => "a tolerance has to be finite and at least 0, and a relative one at most 1"
       :budget_below(least) => "the budget has to be at least {least} evaluations"
     }
   }

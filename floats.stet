@@ -1,0 +1,83 @@
+// The search over floats.
+
+part of crossing
+
+import ./internals/grid { Grid }
+
+// How wide the final bracket may be: `absolute`, or the fraction `relative` of its distance from 0,
+// whichever is more. Neighboring floats always pass, so `Tolerance {}` asks for full precision.
+pub data Tolerance { absolute: F64 = 0.0, relative: F64 = 0.0 }
+
+// Returns the most calls that `find_float` can make to its function.
+pub fn float_evaluation_limit(from: F64, to: F64, tolerance: Tolerance) -> Int fails Problem<F64> {
+  if not (from.is_finite() and to.is_finite()) { fail :endpoint_not_finite }
+  if not tolerance.is_valid() { fail :bad_tolerance }
+
+  (low, high) = if from <= to { (from, to) } else { (to, from) }
+  if tolerance.accepts(low, high) { return 2 }
+
+  grid = Grid.new(tolerance.absolute, tolerance.relative)
+  2 + halvings(distance(grid.floor(low), grid.ceil(high)))
+}
+
+// Closes in on a crossing between `from` and `to`, which may be any finite floats, in either order.
+//
+// It calls `f` at most `budget` times, counting the endpoints. `f` may return an infinity, but not
+// a NaN. A failure of `f` ends the search, and is passed on.
+pub fn find_float<E>(
+  f: fn(F64) -> F64 fails E,
+  target: F64,
+  from: F64,
+  to: F64,
+  tolerance: Tolerance,
+  budget: Int = unlimited,
+) -> Answer<F64, F64> fails Problem<F64> | E {
+  limit = float_evaluation_limit(from, to, tolerance)
+  if target.is_nan() { fail Problem<F64>.nan_target }
+  check_budget<F64>(budget, limit)
+
+  start = evaluate(f, from)
+  if start.value == target { return :exact(from) }
+  end = evaluate(f, to)
+  if end.value == target { return :exact(to) }
+  check_sides(start, end, target)
+
+  // Only the grid's points are tried, and those between `first` and `last` are in the bracket.
+  grid = Grid.new(tolerance.absolute, tolerance.relative)
+  var low = if from <= to { start } else { end }, high = if from <= to { end } else { start }
+  var first = grid.floor(low.x), last = grid.ceil(high.x)
+  var used = 2
+  while not tolerance.accepts(low.x, high.x) {
+    if distance(first, last) <= 1 { panic("a cell of the grid is wider than the tolerance") }
+    if used == budget { return :out_of_budget(bracket_of(low, high)) }
+
+    index = midpoint(first, last)
+    x = grid.point(index)
+    if not (low.x < x < high.x) { panic("the grid's points are out of order") }
+
+    probe = evaluate(f, x)
+    used += 1
+    if probe.value == target { return :exact(x) }
+    if is_same_side(probe.value, low.value, target) {
+      low = probe
+      first = index
+    } else {
+      high = probe
+      last = index
+    }
+  }
+
+  :narrowed(bracket_of(low, high))
+}
+
+// A relative tolerance above 1 is most likely a percentage, and would pass a uselessly wide
+// bracket.
+fn Tolerance.is_valid(self) -> Bool {
+  0.0 <= @absolute <= F64.max_value() and 0.0 <= @relative <= 1.0
+}
+
+fn Tolerance.accepts(self, low: F64, high: F64) -> Bool {
+  gap_to_zero = if low > 0.0 { low } else if high < 0.0 { -high } else { 0.0 }
+  width = high - low
+  width <= @absolute or width <= @relative * gap_to_zero or low.nextafter(high) == high
+}

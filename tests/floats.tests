@@ -1,0 +1,162 @@
+import crossing { Answer, Bracket, Point, Tolerance, find_float, float_evaluation_limit }
+import random
+
+const tiny = F64.from_bits(1)
+const huge = F64.max_value()
+const infinity = F64.infinity()
+const full = Tolerance {}
+
+fn step(x: F64, jump: F64) -> F64 {
+  if x < jump { -1.0 } else { 1.0 }
+}
+
+fn ends(answer: Answer<F64, F64>) -> (F64, F64) {
+  match answer {
+    :exact(x) => (x, x)
+    :narrowed(bracket) => (bracket.low(), bracket.high())
+    :out_of_budget(_) => panic("the search didn't finish")
+  }
+}
+
+test "a crossing is found to an absolute tolerance, in either direction" {
+  (from, to) = each((0.0, 2.0), (2.0, 0.0))
+  sign = each(1.0, -1.0)
+  (low, high) =
+    ends(find_float(x => sign * x * x, sign * 2.0, from, to, Tolerance { absolute: 1e-6 }))
+  expect low < (2.0).sqrt() < high and high - low <= 1e-6
+}
+
+test "a relative tolerance follows the size of the crossing" {
+  jump = each(3e-320, 3e-200, -3.0, 3e200)
+  (low, high) = ends(find_float(x => step(x, jump), 0.0, -huge, huge, Tolerance { relative: 1e-3 }))
+  expect low < jump <= high and high - low <= 1e-3 * jump.abs()
+}
+
+test "with no tolerance, a jump is pinned between neighboring floats" {
+  jump = each(-1e308, -0.1, 0.0, tiny, 1.0, huge)
+  below = Point { x: jump.nextafter(-infinity), value: -1.0 }
+  above = Point { x: jump, value: 1.0 }
+  expect find_float(x => step(x, jump), 0.0, -huge, huge, full)
+    == :narrowed(Bracket { below, above })
+}
+
+test "an exact hit is found inside the range and at either end" {
+  root = each(0.0, 1.5, 4.0)
+  expect find_float(x => x * x, root * root, 0.0, 4.0, full) == :exact(root)
+}
+
+test "endpoints that are already close enough are all that's evaluated" {
+  tolerance = Tolerance { absolute: 0.5 }
+  expect float_evaluation_limit(0.9, 1.2, tolerance) == 2
+  expect ends(find_float(x => x, 1.1, 0.9, 1.2, tolerance, budget: 2)) == (0.9, 1.2)
+  expect ends(find_float(x => 1.0 / x, 0.0, -0.0, 0.0, full, budget: 2)) == (0.0, 0.0)
+}
+
+test "infinite values, and values too small to multiply, still have a side" {
+  expect ends(find_float(x => x.ln(), 0.0, 0.0, 9.0, full)) == (1.0, 1.0)
+
+  size = each(tiny, huge, infinity)
+  expect ends(find_float(x => size * step(x, 0.3), 0.0, 0.0, 1.0, full)).1 == 0.3
+}
+
+test "bad endpoints are refused" {
+  bad = each(infinity, -infinity, F64.nan())
+  expect find_float(_ => panic("called"), 0.0, bad, 1.0, full) fails :endpoint_not_finite
+  expect find_float(_ => panic("called"), 0.0, 1.0, bad, full) fails :endpoint_not_finite
+  expect float_evaluation_limit(bad, 1.0, full) fails :endpoint_not_finite
+  expect find_float(x => x, 2.0, 0.0, 1.0, full) fails :both_below
+  expect find_float(x => x * x, 0.5, -1.0, 1.0, full) fails :both_above
+  expect find_float(x => x, 2.0, 1.0, 1.0, full) fails :both_below
+}
+
+test "a bad tolerance or budget is refused before any call" {
+  bad = each(-tiny, infinity, F64.nan())
+  for tolerance in [
+    Tolerance { absolute: bad },
+    Tolerance { relative: bad },
+    Tolerance { relative: 5.0 },
+  ] {
+    expect find_float(_ => panic("called"), 0.0, 0.0, 1.0, tolerance) fails :bad_tolerance
+  }
+
+  expect find_float(_ => panic("called"), 0.0, 0.0, 1.0, full, budget: 2) fails :budget_below(3)
+}
+
+fn place_of_nan(f: fn(F64) -> F64, from: F64, to: F64) -> F64? {
+  _ = find_float(f, 0.0, from, to, full) catch :nan_value(x) { return x }
+  none
+}
+
+test "a NaN is reported with the place where it came up" {
+  expect find_float(x => x, F64.nan(), 0.0, 1.0, full) fails :nan_target
+  expect place_of_nan(x => x.sqrt() - 1.0, -1.0, 4.0) == -1.0
+  expect place_of_nan(x => x.sqrt() - 1.0, 4.0, -1.0) == -1.0
+  expect place_of_nan(x => x / x.abs(), -1.0, 1.0) == 0.0
+}
+
+type Diverged {}
+
+test "the function's own failure is passed on" {
+  expect find_float(
+    x => if 0.0 < x < 1.0 { fail Diverged {} } else { x },
+    0.5,
+    0.0,
+    1.0,
+    full,
+  ) fails Diverged {}
+}
+
+// Returns a float of either sign, whose exponent is near `scale` half of the time.
+fn wild(edit rng: random.Rng, scale: Int) -> F64 {
+  exponent = if rng.below(2) == 0 { scale - rng.below(4) } else { rng.below(2098) - 1073 }
+  (2.0 * rng.float() - 1.0).ldexp(min(exponent, 1023))
+}
+
+// Is below 0 at `from`, above it at `to`, and random in between.
+fn noise(x: F64, from: F64, to: F64, seed: u64) -> F64 {
+  var rng = random.new(seed ^ x.bits())
+  value = wild(edit rng, 0)
+  if x == from { -1.0 - value.abs() } else if x == to { 1.0 + value.abs() } else { value }
+}
+
+test "a function with many crossings gets a true answer within its budget" (seed: u64) {
+  var rng = random.new(seed)
+  scale = rng.below(2098) - 1073
+  from = wild(edit rng, scale)
+  to = wild(edit rng, scale)
+  if from == to { return }
+
+  tolerance = Tolerance {
+    absolute: each(0.0, (from / 2.0 - to / 2.0).abs().ldexp(-rng.below(60))),
+    relative: each(0.0, rng.float().ldexp(-rng.below(60))),
+  }
+
+  limit = float_evaluation_limit(from, to, tolerance)
+  budget = each(limit, 3 + rng.below(limit))
+  var tried = List<F64>()
+  answer = find_float(x => {
+    tried.push(x)
+    noise(x, from, to, seed)
+  }, 0.0, from, to, tolerance, budget)
+
+  expect tried.size <= min(budget, limit)
+  expect tried.all(x => min(from, to) <= x <= max(from, to) and tried.count(y => y == x) == 1)
+  match answer {
+    :exact(x) => expect noise(x, from, to, seed) == 0.0
+    :narrowed(bracket) | :out_of_budget(bracket) => {
+      expect noise(bracket.below.x, from, to, seed) < 0.0 < noise(bracket.above.x, from, to, seed)
+
+      (low, high) = (bracket.low(), bracket.high())
+      expect limit == 2 or low > min(from, to) or high < max(from, to)
+      expect (answer is :narrowed(_)) == is_narrow(low, high, tolerance)
+      expect answer is :narrowed(_) or (tried.size == budget and budget < limit)
+    }
+  }
+}
+
+// The README's rule for a tolerance.
+fn is_narrow(low: F64, high: F64, tolerance: Tolerance) -> Bool {
+  from_zero = max(0.0, max(low, -high))
+  high - low <= max(tolerance.absolute, tolerance.relative * from_zero)
+    or low.nextafter(infinity) >= high
+}
