@@ -2,13 +2,14 @@
 
 part of crossing
 
+import ./internals/brent { Brent, Sample }
 import ./internals/grid { Grid }
 
 // How wide the final bracket may be: `absolute`, or the fraction `relative` of its distance from 0,
 // whichever is more. Neighboring floats always pass, so `Tolerance {}` asks for full precision.
 pub data Tolerance { absolute: F64 = 0.0, relative: F64 = 0.0 }
 
-// Returns the most calls that `find_float` can make to its function.
+// Returns the most calls that `find_float` can make to its function, which is never more than 130.
 pub fn float_evaluation_limit(from: F64, to: F64, tolerance: Tolerance) -> Int fails Problem<F64> {
   if not (from.is_finite() and to.is_finite()) { fail :endpoint_not_finite }
   if not tolerance.is_valid() { fail :bad_tolerance }
@@ -16,11 +17,14 @@ pub fn float_evaluation_limit(from: F64, to: F64, tolerance: Tolerance) -> Int f
   (low, high) = if from <= to { (from, to) } else { (to, from) }
   if tolerance.accepts(low, high) { return 2 }
 
+  // Half of the steps are enough to finish by bisection, so Brent's method may waste the other
+  // half.
   grid = Grid.new(tolerance.absolute, tolerance.relative)
-  2 + halvings(distance(grid.floor(low), grid.ceil(high)))
+  2 + 2 * halvings(distance(grid.floor(low), grid.ceil(high)))
 }
 
-// Closes in on a crossing between `from` and `to`, which may be any finite floats, in either order.
+// Closes in on a crossing by Brent's method. `from` and `to` may be any finite floats, in either
+// order.
 //
 // It calls `f` at most `budget` times, counting the endpoints. `f` may return an infinity, but not
 // a NaN. A failure of `f` ends the search, and is passed on.
@@ -46,18 +50,27 @@ pub fn find_float<E>(
   grid = Grid.new(tolerance.absolute, tolerance.relative)
   var low = if from <= to { start } else { end }, high = if from <= to { end } else { start }
   var first = grid.floor(low.x), last = grid.ceil(high.x)
+  var brent = Brent.new(sample_of(start, target), sample_of(end, target))
   var used = 2
   while not tolerance.accepts(low.x, high.x) {
     if distance(first, last) <= 1 { panic("a cell of the grid is wider than the tolerance") }
     if used == budget { return :out_of_budget(bracket_of(low, high)) }
 
-    index = midpoint(first, last)
+    // Bisection is forced whenever it would take all the evaluations that are left.
+    index = if used + halvings(distance(first, last)) >= limit {
+      midpoint(first, last)
+    } else {
+      inner_index(grid, brent.propose(tolerance.width_at(brent.best.x) / 2.0), first, last)
+    }
+
     x = grid.point(index)
     if not (low.x < x < high.x) { panic("the grid's points are out of order") }
 
     probe = evaluate(f, x)
     used += 1
     if probe.value == target { return :exact(x) }
+
+    brent.record(sample_of(probe, target))
     if is_same_side(probe.value, low.value, target) {
       low = probe
       first = index
@@ -70,10 +83,28 @@ pub fn find_float<E>(
   :narrowed(bracket_of(low, high))
 }
 
+fn sample_of(point: Point<F64, F64>, target: F64) -> Sample {
+  Sample { x: point.x, error: point.value - target }
+}
+
+// Returns the index of a point near `guess` that's strictly between `first` and `last`. Moving off
+// the ends is also Brent's minimum step, which closes the bracket once its best end has converged.
+fn inner_index(grid: Grid, guess: F64, first: Int, last: Int) -> Int {
+  if guess.is_finite() {
+    grid.floor(guess).clamp(first + 1, last - 1)
+  } else {
+    midpoint(first, last)
+  }
+}
+
 // A relative tolerance above 1 is most likely a percentage, and would pass a uselessly wide
 // bracket.
 fn Tolerance.is_valid(self) -> Bool {
   0.0 <= @absolute <= F64.max_value() and 0.0 <= @relative <= 1.0
+}
+
+fn Tolerance.width_at(self, x: F64) -> F64 {
+  max(@absolute, max(@relative, F64.epsilon()) * x.abs())
 }
 
 fn Tolerance.accepts(self, low: F64, high: F64) -> Bool {

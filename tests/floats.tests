@@ -1,5 +1,6 @@
 import crossing { Answer, Bracket, Point, Tolerance, find_float, float_evaluation_limit }
 import random
+import ./helpers { is_narrow, wild, wild_tolerance }
 
 const tiny = F64.from_bits(1)
 const huge = F64.max_value()
@@ -106,16 +107,10 @@ test "the function's own failure is passed on" {
   ) fails Diverged {}
 }
 
-// Returns a float of either sign, whose exponent is near `scale` half of the time.
-fn wild(edit rng: random.Rng, scale: Int) -> F64 {
-  exponent = if rng.below(2) == 0 { scale - rng.below(4) } else { rng.below(2098) - 1073 }
-  (2.0 * rng.float() - 1.0).ldexp(min(exponent, 1023))
-}
-
 // Is below 0 at `from`, above it at `to`, and random in between.
 fn noise(x: F64, from: F64, to: F64, seed: u64) -> F64 {
   var rng = random.new(seed ^ x.bits())
-  value = wild(edit rng, 0)
+  value = if rng.below(100) == 0 { 0.0 } else { wild(edit rng, 0) }
   if x == from { -1.0 - value.abs() } else if x == to { 1.0 + value.abs() } else { value }
 }
 
@@ -126,11 +121,7 @@ test "a function with many crossings gets a true answer within its budget" (seed
   to = wild(edit rng, scale)
   if from == to { return }
 
-  tolerance = Tolerance {
-    absolute: each(0.0, (from / 2.0 - to / 2.0).abs().ldexp(-rng.below(60))),
-    relative: each(0.0, rng.float().ldexp(-rng.below(60))),
-  }
-
+  tolerance = wild_tolerance(edit rng, from, to)
   limit = float_evaluation_limit(from, to, tolerance)
   budget = each(limit, 3 + rng.below(limit))
   var tried = List<F64>()
@@ -152,11 +143,4 @@ test "a function with many crossings gets a true answer within its budget" (seed
       expect answer is :narrowed(_) or (tried.size == budget and budget < limit)
     }
   }
-}
-
-// The README's rule for a tolerance.
-fn is_narrow(low: F64, high: F64, tolerance: Tolerance) -> Bool {
-  from_zero = max(0.0, max(low, -high))
-  high - low <= max(tolerance.absolute, tolerance.relative * from_zero)
-    or low.nextafter(infinity) >= high
 }
