@@ -3,7 +3,7 @@
 part of crossing
 
 import ./internals/brent { Brent, Sample }
-import ./internals/grid { Grid }
+import ./internals/grid { Grid, points_are_ordered }
 
 // How wide the final bracket may be: `absolute`, or the fraction `relative` of its distance from 0,
 // whichever is more. Neighboring floats always pass, so `Tolerance {}` asks for full precision.
@@ -11,6 +11,8 @@ pub data Tolerance { absolute: F64 = 0.0, relative: F64 = 0.0 }
 
 // Returns the most calls that `find_float` can make to its function, which is never more than 130.
 pub fn float_evaluation_limit(from: F64, to: F64, tolerance: Tolerance) -> Int fails Problem<F64> {
+  claim if succeeds { 2 <= result <= 130 }
+
   if not (from.is_finite() and to.is_finite()) { fail :endpoint_not_finite }
   if not tolerance.is_valid() { fail :bad_tolerance }
 
@@ -36,6 +38,24 @@ pub fn find_float<E>(
   tolerance: Tolerance,
   budget: Int = unlimited,
 ) -> Answer<F64, F64> fails Problem<F64> | E {
+  claim if succeeds {
+    is_true_of(result, f, target) and is_within(result, from, to)
+  }
+
+  claim if succeeds and not is_narrow(from, to, tolerance) { is_smaller(result, from, to) }
+  claim if succeeds and result is :narrowed(Bracket { below, above }) {
+    is_narrow(below.x, above.x, tolerance)
+  }
+
+  claim if succeeds and result is :out_of_budget(_) {
+    evaluate.calls.size == budget < float_evaluation_limit(from, to, tolerance)
+  }
+
+  claim evaluate.calls.size <= max(budget, 0)
+  claim if float_evaluation_limit(from, to, tolerance) returns most { evaluate.calls.size <= most }
+  claim before evaluate<F64, F64>(_, x) { is_between(x, from, to) }
+  claim terminates
+
   limit = float_evaluation_limit(from, to, tolerance)
   if target.is_nan() { fail Problem<F64>.nan_target }
   check_budget<F64>(budget, limit)
@@ -53,7 +73,20 @@ pub fn find_float<E>(
   var brent = Brent.new(sample_of(start, target), sample_of(end, target))
   var used = 2
   while not tolerance.accepts(low.x, high.x) {
-    if distance(first, last) <= 1 { panic("a cell of the grid is wider than the tolerance") }
+    invariant low.value == f(low.x) and high.value == f(high.x)
+    invariant low.value < target < high.value or low.value > target > high.value
+    invariant is_between(low.x, from, to) and is_between(high.x, from, to) and low.x <= high.x
+    invariant used == 2 or not (is_end(low.x, from, to) and is_end(high.x, from, to))
+    invariant used > 2 or is_narrow(from, to, tolerance) == tolerance.accepts(low.x, high.x)
+    invariant evaluate.calls.size == used and 2 <= used <= budget and used <= limit
+    invariant -grid.last_index() <= first < grid.last_index()
+    invariant -grid.last_index() < last <= grid.last_index()
+    invariant grid.point(first) <= low.x < grid.point(first + 1)
+    invariant grid.point(last - 1) < high.x <= grid.point(last)
+    invariant tolerance.accepts(low.x, high.x) or used + halvings(distance(first, last)) <= limit
+    decreases limit - used
+
+    if i128(last) - first <= 1 { cell_is_too_wide() }
     if used == budget { return :out_of_budget(bracket_of(low, high)) }
 
     // Bisection is forced whenever it would take all the evaluations that are left.
@@ -64,7 +97,12 @@ pub fn find_float<E>(
     }
 
     x = grid.point(index)
-    if not (low.x < x < high.x) { panic("the grid's points are out of order") }
+    prove grid.point(index - 1) < x < grid.point(index + 1) and low.x < x < high.x by {
+      points_are_ordered(grid, index - 1, index)
+      points_are_ordered(grid, index, index + 1)
+      points_are_ordered(grid, index, first + 1)
+      points_are_ordered(grid, last - 1, index)
+    }
 
     probe = evaluate(f, x)
     used += 1
@@ -82,6 +120,9 @@ pub fn find_float<E>(
 
   :narrowed(bracket_of(low, high))
 }
+
+// The grid is chosen so that this can't happen, which is tested but not proved.
+internal fn cell_is_too_wide() -> never { panic("a cell of the grid is wider than the tolerance") }
 
 fn sample_of(point: Point<F64, F64>, target: F64) -> Sample {
   Sample { x: point.x, error: point.value - target }
@@ -108,6 +149,10 @@ fn Tolerance.width_at(self, x: F64) -> F64 {
 }
 
 fn Tolerance.accepts(self, low: F64, high: F64) -> Bool {
+  require low <= high, low.is_finite(), high.is_finite(), @is_valid()
+
+  claim result == is_narrow(low, high, self) and result == is_narrow(high, low, self)
+
   gap_to_zero = if low > 0.0 { low } else if high < 0.0 { -high } else { 0.0 }
   width = high - low
   width <= @absolute or width <= @relative * gap_to_zero or low.nextafter(high) == high

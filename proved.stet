@@ -1,6 +1,6 @@
 // This file is only here for its proofs, and the package's users can't import it. A generic search
 // is proved for the types and functions that it's given, so these give it any function at all.
-import ./crossing { Answer, Bracket, Problem, find_int }
+import ./crossing { Answer, Bracket, Tolerance, cell_is_too_wide, find_float, find_int }
 
 // The search is refused exactly when something is wrong with it.
 pub fn search_ints(
@@ -67,4 +67,29 @@ pub spec fn is_clear_before(f: fn(Int) -> Int, target: Int, from: Int, end: Int)
       if f(from) < target { f(x) < target } else { f(x) > target }
     }
   }
+}
+
+// With a function that's never NaN, the search is refused exactly when something is wrong with it.
+pub fn search_floats(
+  f: fn(F64) -> F64,
+  target: F64,
+  from: F64,
+  to: F64,
+  tolerance: Tolerance,
+  budget: Int,
+) -> Answer<F64, F64> {
+  spec is_valid = from.is_finite()
+    and to.is_finite()
+    and tolerance.absolute.is_finite()
+    and tolerance.absolute >= 0.0
+    and 0.0 <= tolerance.relative <= 1.0
+  spec straddles = f(from) <= target <= f(to) or f(to) <= target <= f(from)
+
+  claim if budget >= 3 and (every x: F64 { not f(x).is_nan() }) {
+    succeeds == (is_valid and straddles)
+  }
+
+  claim never panics except [cell_is_too_wide]
+
+  find_float(f, target, from, to, tolerance, budget)
 }

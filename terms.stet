@@ -33,9 +33,20 @@ pub spec fn is_smaller<X: Ordered, Y>(answer: Answer<X, Y>, from: X, to: X) -> B
   match answer {
     :exact(_) => true
     :narrowed(Bracket { below, above }) | :out_of_budget(Bracket { below, above }) => {
-      (below.x != from and below.x != to) or (above.x != from and above.x != to)
+      not (is_end(below.x, from, to) and is_end(above.x, from, to))
     }
   }
 }
 
 pub spec fn is_between<X: Ordered>(x: X, a: X, b: X) -> Bool { a <= x <= b or b <= x <= a }
+
+pub spec fn is_end<X: Equal>(x: X, a: X, b: X) -> Bool { x == a or x == b }
+
+// The ends, in either order, are as close as the tolerance asks or as floats can be.
+pub spec fn is_narrow(a: F64, b: F64, tolerance: Tolerance) -> Bool {
+  (low, high) = if a <= b { (a, b) } else { (b, a) }
+  high - low <= tolerance.absolute
+    or (low > 0.0 and high - low <= tolerance.relative * low)
+    or (high < 0.0 and high - low <= tolerance.relative * -high)
+    or low.nextafter(high) == high
+}

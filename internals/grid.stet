@@ -5,6 +5,8 @@
 // Point 0 is 0.0, and point -i is the negative of point i. The span from a point to the next is a
 // cell.
 
+part grid_lemmas
+
 // Positive floats are in the same order as their bits, and each is a whole number of units, where a
 // unit is the smallest positive float. This module works in those two forms, so nothing is rounded.
 const fraction_bits = 52
@@ -34,6 +36,8 @@ pub fn Grid.new(absolute: F64, relative: F64) -> Grid {
 pub fn Grid.point(self, index: Int) -> F64 {
   require -@last_index() <= index <= @last_index()
 
+  claim not result.is_nan()
+
   magnitude = F64.from_bits(u64(@bits_at(index.abs())))
   if index < 0 { -magnitude } else { magnitude }
 }
@@ -41,6 +45,9 @@ pub fn Grid.point(self, index: Int) -> F64 {
 // Returns the index of the last point that's at most x.
 pub fn Grid.floor(self, x: F64) -> Int {
   require x.is_finite()
+
+  claim -@last_index() <= result < @last_index()
+  claim @point(result) <= x < @point(result + 1)
 
   bits = magnitude_bits(x)
   if x < 0.0 { -@floor_of_bits(bits - 1) - 1 } else { @floor_of_bits(bits) }
@@ -50,27 +57,68 @@ pub fn Grid.floor(self, x: F64) -> Int {
 pub fn Grid.ceil(self, x: F64) -> Int {
   require x.is_finite()
 
+  claim -@last_index() < result <= @last_index()
+  claim @point(result - 1) < x <= @point(result)
+
   -@floor(-x)
 }
 
 pub fn Grid.last_index(self) -> Int {
+  claim 0 < result <= infinity_bits
+  claim @units_at(result) == float_units(infinity_bits)
+
+  proof last_is_infinite(self)
   doublings = infinity_scale - @scale
   if doublings <= @precision { 1 << doublings } else { (doublings - @precision + 1) << @precision }
 }
 
 fn Grid.bits_at(self, index: Int) -> Int {
+  require 0 <= index <= @last_index()
+
+  claim 0 <= result <= infinity_bits and float_units(result) == @units_at(index)
+
   if index == 0 { return 0 }
 
   // A float's significand is shifted up until it's full, or until its exponent is 0.
   (significand, exponent) = unpack(index, @precision)
   shift = min(fraction_bits + 1 - significand.bit_width(), exponent + @scale)
+  proof shifts_add(significand, shift, exponent + @scale - shift)
+  proof shifts_add(significand, exponent, @scale)
+  proof packs_exactly(significand << shift, exponent + @scale - shift, fraction_bits)
+  proof points_rise(self, index, @last_index())
+  prove float_units(((exponent + @scale - shift) << fraction_bits) + (significand << shift))
+    == @units_at(index)
+  proof worth_rises(
+    ((exponent + @scale - shift) << fraction_bits) + (significand << shift),
+    infinity_bits,
+    fraction_bits,
+  )
   pack(significand << shift, exponent + @scale - shift, fraction_bits)
 }
 
 fn Grid.floor_of_bits(self, bits: Int) -> Int {
+  require 0 <= bits < infinity_bits
+
+  claim 0 <= result < @last_index()
+  claim @bits_at(result) <= bits < @bits_at(result + 1)
+
   (significand, exponent) = unpack(bits, fraction_bits)
   cell_scale = max(significand.bit_width() - 1 + exponent - @precision, @scale)
   dropped = min(cell_scale - exponent, fraction_bits + 1)
+  spec kept = significand >> dropped
+  spec index = ((cell_scale - @scale) << @precision) + kept
+  prove cell_scale >= exponent
+  prove 0 <= kept < 2 << @precision
+  prove cell_scale == @scale or kept >= 1 << @precision
+  proof point_is_packed(self, kept, cell_scale)
+  proof point_is_packed(self, kept + 1, cell_scale)
+  proof shift_rounds_down(significand, exponent, cell_scale)
+  prove @units_at(index) <= float_units(bits) < @units_at(index + 1)
+  proof worth_rises(bits, infinity_bits, fraction_bits)
+  proof points_rise(self, index, @last_index())
+  prove 0 <= index < @last_index()
+  proof worth_rises(bits, @bits_at(index), fraction_bits)
+  proof worth_rises(bits, @bits_at(index + 1), fraction_bits)
   pack(significand >> dropped, cell_scale - @scale, @precision)
 }
 
@@ -78,6 +126,12 @@ fn magnitude_bits(x: F64) -> Int { Int(x.abs().bits()) }
 
 // An index is laid out like a float's bits, and stands for significand * 2^exponent.
 fn unpack(code: Int, precision: Precision) -> (Int, Int) {
+  require code >= 0
+
+  claim 0 <= result.0 < 2 << precision and result.1 >= 0
+  claim result.1 == 0 or result.0 >= 1 << precision
+  claim worth(code, precision) == result.0 << result.1
+
   exponent = max((code >> precision) - 1, 0)
   (code - (exponent << precision), exponent)
 }
