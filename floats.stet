@@ -19,8 +19,7 @@ pub fn float_evaluation_limit(from: F64, to: F64, tolerance: Tolerance) -> Int f
   (low, high) = if from <= to { (from, to) } else { (to, from) }
   if tolerance.accepts(low, high) { return 2 }
 
-  // Half of the steps are enough to finish by bisection, so Brent's method may waste the other
-  // half.
+  // Bisection can finish in half of these steps, so Brent's method is free to waste the rest.
   grid = Grid.new(tolerance.absolute, tolerance.relative)
   2 + 2 * halvings(distance(grid.floor(low), grid.ceil(high)))
 }
@@ -73,16 +72,21 @@ pub fn find_float<E>(
   var brent = Brent.new(sample_of(start, target), sample_of(end, target))
   var used = 2
   while not tolerance.accepts(low.x, high.x) {
+    // The bracket is true, and shrinks at each step.
     invariant low.value == f(low.x) and high.value == f(high.x)
     invariant low.value < target < high.value or low.value > target > high.value
     invariant is_between(low.x, from, to) and is_between(high.x, from, to) and low.x <= high.x
     invariant used == 2 or not (is_end(low.x, from, to) and is_end(high.x, from, to))
     invariant used > 2 or is_narrow(from, to, tolerance) == tolerance.accepts(low.x, high.x)
-    invariant evaluate.calls.size == used and 2 <= used <= budget and used <= limit
+
+    // Its ends are in the cell after `first` and the cell before `last`.
     invariant -grid.last_index() <= first < grid.last_index()
     invariant -grid.last_index() < last <= grid.last_index()
     invariant grid.point(first) <= low.x < grid.point(first + 1)
     invariant grid.point(last - 1) < high.x <= grid.point(last)
+
+    // Bisection could still finish within the limit.
+    invariant evaluate.calls.size == used and 2 <= used <= budget and used <= limit
     invariant tolerance.accepts(low.x, high.x) or used + halvings(distance(first, last)) <= limit
     decreases limit - used
 
@@ -138,12 +142,12 @@ fn inner_index(grid: Grid, guess: F64, first: Int, last: Int) -> Int {
   }
 }
 
-// A relative tolerance above 1 is most likely a percentage, and would pass a uselessly wide
-// bracket.
+// A relative tolerance above 1 is most likely a percentage, and would pass a useless bracket.
 fn Tolerance.is_valid(self) -> Bool {
   0.0 <= @absolute <= F64.max_value() and 0.0 <= @relative <= 1.0
 }
 
+// Returns about how wide a finished bracket around x would be.
 fn Tolerance.width_at(self, x: F64) -> F64 {
   max(@absolute, max(@relative, F64.epsilon()) * x.abs())
 }

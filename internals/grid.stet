@@ -82,17 +82,7 @@ fn Grid.bits_at(self, index: Int) -> Int {
   // A float's significand is shifted up until it's full, or until its exponent is 0.
   (significand, exponent) = unpack(index, @precision)
   shift = min(fraction_bits + 1 - significand.bit_width(), exponent + @scale)
-  proof shifts_add(significand, shift, exponent + @scale - shift)
-  proof shifts_add(significand, exponent, @scale)
-  proof packs_exactly(significand << shift, exponent + @scale - shift, fraction_bits)
-  proof points_rise(self, index, @last_index())
-  prove float_units(((exponent + @scale - shift) << fraction_bits) + (significand << shift))
-    == @units_at(index)
-  proof worth_rises(
-    ((exponent + @scale - shift) << fraction_bits) + (significand << shift),
-    infinity_bits,
-    fraction_bits,
-  )
+  proof shifting_up_is_exact(self, index, significand, exponent, shift)
   pack(significand << shift, exponent + @scale - shift, fraction_bits)
 }
 
@@ -105,20 +95,10 @@ fn Grid.floor_of_bits(self, bits: Int) -> Int {
   (significand, exponent) = unpack(bits, fraction_bits)
   cell_scale = max(significand.bit_width() - 1 + exponent - @precision, @scale)
   dropped = min(cell_scale - exponent, fraction_bits + 1)
-  spec kept = significand >> dropped
-  spec index = ((cell_scale - @scale) << @precision) + kept
   prove cell_scale >= exponent
-  prove 0 <= kept < 2 << @precision
-  prove cell_scale == @scale or kept >= 1 << @precision
-  proof point_is_packed(self, kept, cell_scale)
-  proof point_is_packed(self, kept + 1, cell_scale)
-  proof shift_rounds_down(significand, exponent, cell_scale)
-  prove @units_at(index) <= float_units(bits) < @units_at(index + 1)
-  proof worth_rises(bits, infinity_bits, fraction_bits)
-  proof points_rise(self, index, @last_index())
-  prove 0 <= index < @last_index()
-  proof worth_rises(bits, @bits_at(index), fraction_bits)
-  proof worth_rises(bits, @bits_at(index + 1), fraction_bits)
+  prove cell_scale == @scale or significand >> dropped >= 1 << @precision
+  prove significand >> dropped < 2 << @precision
+  proof shifting_down_finds_cell(self, bits, significand, exponent, cell_scale)
   pack(significand >> dropped, cell_scale - @scale, @precision)
 }
 

@@ -21,7 +21,53 @@ pub proof fn points_are_ordered(grid: Grid, a: Int, b: Int) {
   bits_rise(grid, a.abs(), b.abs())
   bits_rise(grid, b.abs(), a.abs())
   bits_rise(grid, 0, a.abs())
-  bits_rise(grid, 0, b.abs())
+}
+
+proof fn shifting_up_is_exact(grid: Grid, index: Int, significand: Int, exponent: Int, shift: Int) {
+  require 0 <= index <= grid.last_index(), worth(index, grid.precision) == significand << exponent
+  require exponent >= 0, 0 <= shift <= exponent + grid.scale
+  require 0 <= significand << shift < 2 << fraction_bits
+  require shift == exponent + grid.scale or significand << shift >= 1 << fraction_bits
+
+  spec bits = ((exponent + grid.scale - shift) << fraction_bits) + (significand << shift)
+
+  claim float_units(bits) == grid.units_at(index) and bits <= infinity_bits
+
+  shifts_add(significand, shift, exponent + grid.scale - shift)
+  shifts_add(significand, exponent, grid.scale)
+  packs_exactly(significand << shift, exponent + grid.scale - shift, fraction_bits)
+  points_rise(grid, index, grid.last_index())
+  worth_rises(bits, infinity_bits, fraction_bits)
+}
+
+proof fn shifting_down_finds_cell(
+  grid: Grid,
+  bits: Int,
+  significand: Int,
+  exponent: Int,
+  scale: Int,
+) {
+  require 0 <= exponent <= scale, grid.scale <= scale, 0 <= significand < 2 << fraction_bits
+  require 0 <= bits < infinity_bits, float_units(bits) == significand << exponent
+
+  spec kept = significand >> min(scale - exponent, fraction_bits + 1)
+
+  require kept < 2 << grid.precision, scale == grid.scale or kept >= 1 << grid.precision
+
+  spec index = ((scale - grid.scale) << grid.precision) + kept
+
+  claim 0 <= index < grid.last_index()
+  claim grid.bits_at(index) <= bits < grid.bits_at(index + 1)
+
+  point_is_packed(grid, kept, scale)
+  point_is_packed(grid, kept + 1, scale)
+  shift_rounds_down(significand, exponent, scale)
+  prove grid.units_at(index) <= float_units(bits) < grid.units_at(index + 1)
+  worth_rises(bits, infinity_bits, fraction_bits)
+  points_rise(grid, index, grid.last_index())
+  prove 0 <= index < grid.last_index()
+  worth_rises(bits, grid.bits_at(index), fraction_bits)
+  worth_rises(bits, grid.bits_at(index + 1), fraction_bits)
 }
 
 proof fn bits_rise(grid: Grid, a: Int, b: Int) {
@@ -54,7 +100,6 @@ proof fn worth_rises(a: Int, b: Int, precision: Precision) {
     next_is_worth_more(a, precision)
     worth_rises(a + 1, b, precision)
   } else if b < a {
-    next_is_worth_more(b, precision)
     worth_rises(a, b + 1, precision)
   }
 }
@@ -67,7 +112,6 @@ proof fn next_is_worth_more(code: Int, precision: Precision) {
   exponent = max((code >> precision) - 1, 0)
   significand = code - (exponent << precision)
   packs_exactly(significand + 1, exponent, precision)
-  shift_keeps_order(significand, significand + 1, exponent)
 }
 
 // A significand that has just overflowed carries into the exponent, and so is still right.
@@ -100,13 +144,8 @@ proof fn last_is_infinite(grid: Grid) {
     }
   )
 
-  shifts_add(1, fraction_bits, infinity_scale - fraction_bits)
-  if doublings <= grid.precision {
-    point_is_packed(grid, 1 << doublings, grid.scale)
-    shifts_add(1, doublings, grid.scale)
-  } else {
+  if doublings > grid.precision {
     point_is_packed(grid, 1 << grid.precision, infinity_scale - grid.precision)
-    shifts_add(1, grid.precision, infinity_scale - grid.precision)
   }
 }
 
@@ -119,8 +158,6 @@ proof fn shift_rounds_down(n: Int, from: Int, to: Int) {
 
   shifts_add(kept, to - from, from)
   shifts_add(kept + 1, to - from, from)
-  shift_keeps_order(kept << (to - from), n, from)
-  shift_keeps_order(n, (kept + 1) << (to - from), from)
 }
 
 proof fn shifts_add(n: Int, a: Int, b: Int) {
