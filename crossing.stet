@@ -22,23 +22,26 @@ pub data Bracket<X, Y> { below: Point<X, Y>, above: Point<X, Y> }
 //   that's nearer to `to` may equal the target, since it isn't yet known to be the first hit.
 pub type Answer<X, Y> = exact(X) | narrowed(Bracket<X, Y>) | out_of_budget(Bracket<X, Y>)
 
-pub type Problem<X> =
+// Both searches fail with this one type, so that a function can use both without catching either.
+pub type Problem =
   | both_below
   | both_above
   | endpoint_not_finite
   | nan_target
-  | nan_value(X)  // It holds the x that the function was given.
+  | nan_at_int(Int)  // These two hold the x for which the function gave a NaN.
+  | nan_at_float(F64)
   | bad_tolerance
   | budget_below(Int)  // It holds the smallest budget that would have been accepted.
 
-Problem<X: Shown> is Shown {
+Problem is Shown {
   fn text(self) -> Text {
     match self {
       :both_below => "the function is below the target at both endpoints"
       :both_above => "the function is above the target at both endpoints"
       :endpoint_not_finite => "an endpoint is infinite or NaN"
       :nan_target => "the target is NaN"
-      :nan_value(x) => "the function is NaN at {x}"
+      :nan_at_int(x) => "the function is NaN at {x}"
+      :nan_at_float(x) => "the function is NaN at {x}"
       :bad_tolerance => "a tolerance has to be finite and at least 0, and a relative one at most 1"
       :budget_below(least) => "the budget has to be at least {least} evaluations"
     }
@@ -75,7 +78,7 @@ pub fn find_int<Y: Ordered + Copy + Owned, E>(
   from: Int,
   to: Int,
   budget: Int = unlimited,
-) -> Answer<Int, Y> fails Problem<Int> | E {
+) -> Answer<Int, Y> fails Problem | E {
   spec limit = int_evaluation_limit(from, to)
 
   claim if succeeds {
@@ -90,18 +93,18 @@ pub fn find_int<Y: Ordered + Copy + Owned, E>(
     f(from) != target and f(if from < to { x - 1 } else { x + 1 }) != target
   }
 
-  claim if succeeds and result is :out_of_budget(_) { evaluate.calls.size == budget < limit }
+  claim if succeeds and result is :out_of_budget(_) { evaluate_int.calls.size == budget < limit }
   claim if succeeds and limit > 2 { is_smaller(result, from, to) }
-  claim evaluate.calls.size <= min(limit, max(budget, 0))
-  claim before evaluate<Int, Y>(_, x) { is_between(x, from, to) }
+  claim evaluate_int.calls.size <= min(limit, max(budget, 0))
+  claim before evaluate_int<Y>(_, x) { is_between(x, from, to) }
   claim terminates
 
-  if is_nan(target) { fail Problem<Int>.nan_target }
-  check_budget<Int>(budget, int_evaluation_limit(from, to))
+  if is_nan(target) { fail Problem.nan_target }
+  check_budget(budget, int_evaluation_limit(from, to))
 
-  var near = evaluate(f, from)
+  var near = evaluate_int(f, from)
   if near.value == target { return :exact(from) }
-  var far = evaluate(f, to)
+  var far = evaluate_int(f, to)
   check_sides(near, far, target)
 
   // A hit doesn't end the search, since there may be another that's nearer to `from`.
@@ -112,13 +115,13 @@ pub fn find_int<Y: Ordered + Copy + Owned, E>(
     invariant from <= near.x < far.x <= to or from >= near.x > far.x >= to
     invariant used == 2 or near.x != from or far.x != to
     invariant used > 2 or near.x == from and far.x == to
-    invariant evaluate.calls.size == used and 2 <= used <= budget
+    invariant evaluate_int.calls.size == used and 2 <= used <= budget
     invariant used + halvings(distance(near.x, far.x)) <= limit
     decreases limit - used
 
     if used == budget { return :out_of_budget(bracket_of(near, far)) }
 
-    middle = evaluate(f, midpoint(near.x, far.x))
+    middle = evaluate_int(f, midpoint(near.x, far.x))
     used += 1
     if is_same_side(middle.value, near.value, target) { near = middle } else { far = middle }
   }
@@ -126,10 +129,11 @@ pub fn find_int<Y: Ordered + Copy + Owned, E>(
   if far.value == target { :exact(far.x) } else { :narrowed(bracket_of(near, far)) }
 }
 
-fn evaluate<X: Plain, Y: Ordered + Owned, E>(f: fn(X) -> Y fails E, x: X) -> Point<X, Y>
-    fails Problem<X> | E {
+// The claims count this helper's calls, so the search has to call `f` through it.
+fn evaluate_int<Y: Ordered + Owned, E>(f: fn(Int) -> Y fails E, x: Int) -> Point<Int, Y>
+    fails Problem | E {
   value = f(x)
-  if is_nan(value) { fail Problem<X>.nan_value(x) }
+  if is_nan(value) { fail Problem.nan_at_int(x) }
   Point { x, value }
 }
 
@@ -141,14 +145,14 @@ fn is_same_side<Y: Ordered>(a: Y, b: Y, target: Y) -> Bool {
 }
 
 // The endpoints take two evaluations, and it takes a third to answer with a smaller bracket.
-fn check_budget<X: Plain>(budget: Int, limit: Int) fails Problem<X> {
+fn check_budget(budget: Int, limit: Int) fails Problem {
   least = min(3, limit)
-  if budget < least { fail Problem<X>.budget_below(least) }
+  if budget < least { fail Problem.budget_below(least) }
 }
 
-fn check_sides<X: Plain, Y: Ordered>(a: Point<X, Y>, b: Point<X, Y>, target: Y) fails Problem<X> {
+fn check_sides<X, Y: Ordered>(a: Point<X, Y>, b: Point<X, Y>, target: Y) fails Problem {
   if is_same_side(a.value, b.value, target) {
-    fail if a.value < target { Problem<X>.both_below } else { Problem<X>.both_above }
+    fail if a.value < target { Problem.both_below } else { Problem.both_above }
   }
 }
 

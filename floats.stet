@@ -10,7 +10,7 @@ import ./internals/grid { Grid, points_are_ordered }
 pub data Tolerance { absolute: F64 = 0.0, relative: F64 = 0.0 }
 
 // Returns the most calls that `find_float` can make to its function, which is never more than 130.
-pub fn float_evaluation_limit(from: F64, to: F64, tolerance: Tolerance) -> Int fails Problem<F64> {
+pub fn float_evaluation_limit(from: F64, to: F64, tolerance: Tolerance) -> Int fails Problem {
   claim if succeeds { 2 <= result <= 130 }
 
   if not (from.is_finite() and to.is_finite()) { fail :endpoint_not_finite }
@@ -36,7 +36,7 @@ pub fn find_float<E>(
   to: F64,
   tolerance: Tolerance,
   budget: Int = unlimited,
-) -> Answer<F64, F64> fails Problem<F64> | E {
+) -> Answer<F64, F64> fails Problem | E {
   claim if succeeds {
     is_true_of(result, f, target) and is_within(result, from, to)
   }
@@ -47,21 +47,24 @@ pub fn find_float<E>(
   }
 
   claim if succeeds and result is :out_of_budget(_) {
-    evaluate.calls.size == budget < float_evaluation_limit(from, to, tolerance)
+    evaluate_float.calls.size == budget < float_evaluation_limit(from, to, tolerance)
   }
 
-  claim evaluate.calls.size <= max(budget, 0)
-  claim if float_evaluation_limit(from, to, tolerance) returns most { evaluate.calls.size <= most }
-  claim before evaluate<F64, F64>(_, x) { is_between(x, from, to) }
+  claim evaluate_float.calls.size <= max(budget, 0)
+  claim if float_evaluation_limit(from, to, tolerance) returns most {
+    evaluate_float.calls.size <= most
+  }
+
+  claim before evaluate_float(_, x) { is_between(x, from, to) }
   claim terminates
 
   limit = float_evaluation_limit(from, to, tolerance)
-  if target.is_nan() { fail Problem<F64>.nan_target }
-  check_budget<F64>(budget, limit)
+  if target.is_nan() { fail Problem.nan_target }
+  check_budget(budget, limit)
 
-  start = evaluate(f, from)
+  start = evaluate_float(f, from)
   if start.value == target { return :exact(from) }
-  end = evaluate(f, to)
+  end = evaluate_float(f, to)
   if end.value == target { return :exact(to) }
   check_sides(start, end, target)
 
@@ -86,7 +89,7 @@ pub fn find_float<E>(
     invariant grid.point(last - 1) < high.x <= grid.point(last)
 
     // Bisection could still finish within the limit.
-    invariant evaluate.calls.size == used and 2 <= used <= budget and used <= limit
+    invariant evaluate_float.calls.size == used and 2 <= used <= budget and used <= limit
     invariant tolerance.accepts(low.x, high.x) or used + halvings(distance(first, last)) <= limit
     decreases limit - used
 
@@ -108,7 +111,7 @@ pub fn find_float<E>(
       points_are_ordered(grid, last - 1, index)
     }
 
-    probe = evaluate(f, x)
+    probe = evaluate_float(f, x)
     used += 1
     if probe.value == target { return :exact(x) }
 
@@ -123,6 +126,13 @@ pub fn find_float<E>(
   }
 
   :narrowed(bracket_of(low, high))
+}
+
+// The claims count this helper's calls, so the search has to call `f` through it.
+fn evaluate_float<E>(f: fn(F64) -> F64 fails E, x: F64) -> Point<F64, F64> fails Problem | E {
+  value = f(x)
+  if value.is_nan() { fail Problem.nan_at_float(x) }
+  Point { x, value }
 }
 
 // The grid is chosen so that this can't happen, which is tested but not proved.

@@ -84,7 +84,7 @@ test "a bad tolerance or budget is refused before any call" {
 }
 
 fn place_of_nan(f: fn(F64) -> F64, from: F64, to: F64) -> F64? {
-  _ = find_float(f, 0.0, from, to, full) catch :nan_value(x) { return x }
+  _ = find_float(f, 0.0, from, to, full) catch :nan_at_float(x) { return x }
   none
 }
 

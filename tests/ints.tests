@@ -56,7 +56,7 @@ test "endpoints on the same side are refused" {
 
 test "a NaN is reported with the place where it came up" {
   bad = each(0, 8, 4, 6)
-  expect find_int(x => if x == bad { F64.nan() } else { F64(x) }, 6.5, 0, 8) fails :nan_value(bad)
+  expect find_int(x => if x == bad { F64.nan() } else { F64(x) }, 6.5, 0, 8) fails :nan_at_int(bad)
   expect find_int(x => F64(x), F64.nan(), 0, 8) fails :nan_target
 }
 
