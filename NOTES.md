@@ -13,3 +13,15 @@
 5. For a monotone function, the integer search finds the boundary that a linear scan finds, anywhere in the integer range.
 6. The float search never costs more than a small multiple of plain bisection's worst case, whatever my function does.
 7. Bad endpoints and NaNs are reported as errors, and a search with nothing wrong in it is never refused.
+
+## Other rules that a user would notice
+- `from` is evaluated first. If it hits the target, that's the answer, and `to` isn't evaluated.
+- A NaN is only reported if the search evaluates the place where it is, and the first one ends the search.
+- A NaN target, a bad tolerance or budget, and an endpoint that isn't finite are refused before any evaluation.
+- The function's values and the target may be infinite.
+- A tolerance has to be finite and at least 0. A relative one above 1 is refused, since it's most likely a percentage.
+- A bracket's width is compared with the tolerance in ordinary float arithmetic, rounding included.
+- Equal endpoints are allowed, and give an exact hit or a same-side error.
+- The float search stops at the first exact hit that it meets, which may be anywhere in a flat run.
+- Between the endpoints, the float search only tries points that are spaced about as widely as the tolerance. So with a coarse tolerance, even a straight line usually gives a bracket and not an exact hit.
+- A smaller budget doesn't change which points are tried. It only stops the search sooner.
