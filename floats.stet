@@ -75,9 +75,9 @@ pub fn find_float<E>(
   var brent = Brent.new(sample_of(start, target), sample_of(end, target))
   var used = 2
   while not tolerance.accepts(low.x, high.x) {
-    // The bracket is true, and shrinks at each step.
-    invariant low.value == f(low.x) and high.value == f(high.x)
+    // The bracket straddles the target with the function's own values, and shrinks at each step.
     invariant low.value < target < high.value or low.value > target > high.value
+    invariant low.value == f(low.x) and high.value == f(high.x)
     invariant is_between(low.x, from, to) and is_between(high.x, from, to) and low.x <= high.x
     invariant used == 2 or not (is_end(low.x, from, to) and is_end(high.x, from, to))
     invariant used > 2 or is_narrow(from, to, tolerance) == tolerance.accepts(low.x, high.x)
