@@ -3,7 +3,8 @@
 part of crossing
 
 import ./internals/brent { Brent, Sample }
-import ./internals/grid { Grid, points_are_ordered }
+import ./internals/exact { is_exactly_narrow }
+import ./internals/grid { Grid, cell_is_narrow, points_are_ordered }
 
 // How wide the final bracket may be: `absolute`, or the fraction `relative` of its distance from 0,
 // whichever is more. Neighboring floats always pass, so `Tolerance {}` asks for full precision.
@@ -93,7 +94,15 @@ pub fn find_float<E>(
     invariant tolerance.accepts(low.x, high.x) or used + halvings(distance(first, last)) <= limit
     decreases limit - used
 
-    if i128(last) - first <= 1 { cell_is_too_wide() }
+    if i128(last) - first <= 1 {
+      proof {
+        points_are_ordered(grid, first + 1, last)
+        cell_is_narrow(grid, tolerance.absolute, tolerance.relative, first, low.x, high.x)
+      }
+
+      rounding_broke_order(low.x, high.x, tolerance)
+    }
+
     if used == budget { return :out_of_budget(bracket_of(low, high)) }
 
     // Bisection is forced whenever it would take all the evaluations that are left.
@@ -135,8 +144,14 @@ fn evaluate_float<E>(f: fn(F64) -> F64 fails E, x: F64) -> Point<F64, F64> fails
   Point { x, value }
 }
 
-// The grid is chosen so that this can't happen, which is tested but not proved.
-internal fn cell_is_too_wide() -> never { panic("a cell of the grid is wider than the tolerance") }
+// IEEE 754's rounding keeps order, so a bracket that's narrow in exact arithmetic is also narrow in
+// floats. The prover can't see that, so callers prove that they only get here if it's false.
+internal fn rounding_broke_order(low: F64, high: F64, tolerance: Tolerance) -> never {
+  proved require is_exactly_narrow(low, high, tolerance.absolute, tolerance.relative)
+  proved require not is_narrow(low, high, tolerance)
+
+  panic("the bracket from {low} to {high} only fails the tolerance because of rounding")
+}
 
 fn sample_of(point: Point<F64, F64>, target: F64) -> Sample {
   Sample { x: point.x, error: point.value - target }
@@ -166,6 +181,7 @@ fn Tolerance.accepts(self, low: F64, high: F64) -> Bool {
   require low <= high, low.is_finite(), high.is_finite(), @is_valid()
 
   claim result == is_narrow(low, high, self) and result == is_narrow(high, low, self)
+  tested claim if is_exactly_narrow(low, high, @absolute, @relative) { result }
 
   gap_to_zero = if low > 0.0 { low } else if high < 0.0 { -high } else { 0.0 }
   width = high - low

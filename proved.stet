@@ -1,6 +1,6 @@
 // This file is only here for its proofs, and the package's users can't import it. A generic search
 // is proved for the types and functions that it's given, so these give it any function at all.
-import ./crossing { Answer, Bracket, Tolerance, cell_is_too_wide, find_float, find_int }
+import ./crossing { Answer, Bracket, Tolerance, rounding_broke_order, find_float, find_int }
 
 // The search is refused exactly when something is wrong with it.
 pub fn search_ints(
@@ -89,7 +89,7 @@ pub fn search_floats(
     succeeds == (is_valid and straddles)
   }
 
-  claim never panics except [cell_is_too_wide]
+  claim never panics except [rounding_broke_order]
 
   find_float(f, target, from, to, tolerance, budget)
 }

@@ -5,7 +5,9 @@
 // Point 0 is 0.0, and point -i is the negative of point i. The span from a point to the next is a
 // cell.
 
-part grid_lemmas
+part grid_lemmas, cell_lemmas
+
+import ./exact { is_exactly_narrow, scale_of_one, units }
 
 // Positive floats are in the same order as their bits, and each is a whole number of units, where a
 // unit is the smallest positive float. This module works in those two forms, so nothing is rounded.
@@ -25,7 +27,14 @@ pub type Grid { precision: Precision, scale: Scale }
 pub fn Grid.new(absolute: F64, relative: F64) -> Grid {
   require 0.0 <= absolute <= F64.max_value(), 0.0 <= relative <= 1.0
 
+  claim result.fits(absolute, relative)
+
   (significand, exponent) = unpack(magnitude_bits(absolute), fraction_bits)
+  proof {
+    scale_fits(absolute, significand, exponent)
+    precision_fits(relative)
+  }
+
   Grid {
     precision: min(exponent_bias - (magnitude_bits(relative) >> fraction_bits), fraction_bits),
     scale: max(significand.bit_width() - 1 + exponent, 0),

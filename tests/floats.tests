@@ -41,6 +41,22 @@ test "with no tolerance, a jump is pinned between neighboring floats" {
     == :narrowed(Bracket { below, above })
 }
 
+// A power of two leaves a cell no room to spare, so any rounding in the wrong direction would show.
+test "a tolerance that a cell only just meets is met, at any scale" {
+  jump = each(1.0, -1.0) * each(3.0 * tiny, 1024.0 * tiny, F64.smallest_normal(), 1.0, huge / 2.0)
+  for power in [0, 1, 2, 9, 10, 11, 51, 52, 53] {
+    for fraction in [(1.0).ldexp(-power), (1.0).ldexp(-power).nextafter(0.0)] {
+      for tolerance in [
+        Tolerance { absolute: fraction * jump.abs() },
+        Tolerance { relative: fraction },
+      ] {
+        (low, high) = ends(find_float(x => step(x, jump), 0.0, -huge, huge, tolerance))
+        expect low < jump <= high and is_narrow(low, high, tolerance)
+      }
+    }
+  }
+}
+
 test "an exact hit is found inside the range and at either end" {
   root = each(0.0, 1.5, 4.0)
   expect find_float(x => x * x, root * root, 0.0, 4.0, full) == :exact(root)
