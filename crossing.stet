@@ -3,7 +3,7 @@
 
 pub module
 
-part floats, terms
+part bisection, floats, terms
 
 // The default budget, which leaves only the search's own evaluation limit.
 pub const unlimited: Int = Int.max_value()

@@ -4,7 +4,7 @@ part of crossing
 
 import ./internals/brent { Brent, Sample }
 import ./internals/exact { is_exactly_narrow }
-import ./internals/grid { Grid, cell_is_narrow, points_are_ordered }
+import ./internals/grid { Grid, cell_is_narrow, narrow_spans_few_cells, points_are_ordered }
 
 // How wide the final bracket may be: `absolute`, or the fraction `relative` of its distance from 0,
 // whichever is more. Neighboring floats always pass, so `Tolerance {}` asks for full precision.
@@ -181,7 +181,13 @@ fn Tolerance.accepts(self, low: F64, high: F64) -> Bool {
   require low <= high, low.is_finite(), high.is_finite(), @is_valid()
 
   claim result == is_narrow(low, high, self) and result == is_narrow(high, low, self)
+
+  // These tie the proofs' exact arithmetic to floats. Rounding can only pass a bracket that's a
+  // little too wide, which at worst is by a third, among the smallest floats.
   tested claim if is_exactly_narrow(low, high, @absolute, @relative) { result }
+  tested claim if result {
+    is_exactly_narrow(low, high, 1.5 * @absolute, 1.5 * @relative)
+  }
 
   gap_to_zero = if low > 0.0 { low } else if high < 0.0 { -high } else { 0.0 }
   width = high - low

@@ -5,7 +5,7 @@
 // Point 0 is 0.0, and point -i is the negative of point i. The span from a point to the next is a
 // cell.
 
-part grid_lemmas, cell_lemmas
+part grid_lemmas, cell_lemmas, span_lemmas
 
 import ./exact { is_exactly_narrow, scale_of_one, units }
 
