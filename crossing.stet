@@ -50,11 +50,17 @@ Problem is Shown {
 
 // Returns the smaller x of the two ends.
 pub fn Bracket.low<X: Ordered + Plain, Y>(self) -> X {
+  claim if @below.x <= @above.x { result == @below.x }
+  claim if @above.x <= @below.x { result == @above.x }
+
   if @below.x < @above.x { @below.x } else { @above.x }
 }
 
 // Returns the larger x of the two ends.
 pub fn Bracket.high<X: Ordered + Plain, Y>(self) -> X {
+  claim if @below.x <= @above.x { result == @above.x }
+  claim if @above.x <= @below.x { result == @below.x }
+
   if @below.x < @above.x { @above.x } else { @below.x }
 }
 
@@ -82,8 +88,10 @@ pub fn find_int<Y: Ordered + Copy + Owned, E>(
   spec limit = int_evaluation_limit(from, to)
 
   claim if succeeds {
-    is_true_of(result, f, target) and is_within(result, from, to)
+    is_true_of(result, f, target) or is_stopped_on_hit(result, f, target, from, to)
   }
+
+  claim if succeeds { is_within(result, from, to) }
 
   claim if succeeds and result is :narrowed(Bracket { below, above }) {
     below.x == above.x + 1 or above.x == below.x + 1

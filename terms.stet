@@ -10,12 +10,26 @@ pub spec fn is_true_of<X: Plain, Y: Ordered, E>(
 ) -> Bool fails E {
   match answer {
     :exact(x) => f(x) == target
-    :narrowed(Bracket { below, above }) => {
+    :narrowed(Bracket { below, above }) | :out_of_budget(Bracket { below, above }) => {
       below.value == f(below.x) < target < f(above.x) == above.value
     }
-    :out_of_budget(Bracket { below, above }) => {
-      below.value == f(below.x) <= target <= f(above.x) == above.value and below.value < above.value
-    }
+  }
+}
+
+// The one other answer that an integer search may give: its budget ran out with a hit as the end
+// that's nearer to `to`, before it knew whether that was the first hit.
+pub spec fn is_stopped_on_hit<Y: Ordered, E>(
+  answer: Answer<Int, Y>,
+  f: fn(Int) -> Y fails E,
+  target: Y,
+  from: Int,
+  to: Int,
+) -> Bool fails E {
+  :out_of_budget(Bracket { below, above }) = answer else return false
+  if (below.x < above.x) == (from < to) {
+    below.value == f(below.x) < target and above.value == f(above.x) == target
+  } else {
+    above.value == f(above.x) > target and below.value == f(below.x) == target
   }
 }
 
