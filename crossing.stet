@@ -105,6 +105,13 @@ pub fn find_int<Y: Ordered + Copy + Owned, E>(
   claim if succeeds and limit > 2 { is_smaller(result, from, to) }
   claim evaluate_int.calls.size <= min(limit, max(budget, 0))
   claim before evaluate_int<Y>(_, x) { is_between(x, from, to) }
+
+  // Bad arguments cost no evaluation, and a hit at `from` costs only that one.
+  claim if target != target or budget < min(3, limit) { evaluate_int never called }
+  claim before evaluate_int<Y>(_, x) {
+    if evaluate_int.calls.size == 0 { x == from } else { f(from) != target }
+  }
+
   claim terminates
 
   if is_nan(target) { fail Problem.nan_target }

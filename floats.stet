@@ -12,7 +12,9 @@ pub data Tolerance { absolute: F64 = 0.0, relative: F64 = 0.0 }
 
 // Returns the most calls that `find_float` can make to its function, which is never more than 130.
 pub fn float_evaluation_limit(from: F64, to: F64, tolerance: Tolerance) -> Int fails Problem {
+  claim succeeds == (from.is_finite() and to.is_finite() and is_allowed(tolerance))
   claim if succeeds { 2 <= result <= 130 }
+  claim if succeeds and is_narrow(from, to, tolerance) { result == 2 }
 
   if not (from.is_finite() and to.is_finite()) { fail :endpoint_not_finite }
   if not tolerance.is_valid() { fail :bad_tolerance }
@@ -57,6 +59,18 @@ pub fn find_float<E>(
   }
 
   claim before evaluate_float(_, x) { is_between(x, from, to) }
+
+  // Bad arguments cost no evaluation, and a hit at `from` costs only that one.
+  claim before evaluate_float(_, _) {
+    not target.is_nan()
+      and float_evaluation_limit(from, to, tolerance) returns most
+      and budget >= min(3, most)
+  }
+
+  claim before evaluate_float(_, x) {
+    if evaluate_float.calls.size == 0 { identical(x, from) } else { f(from) != target }
+  }
+
   claim terminates
 
   limit = float_evaluation_limit(from, to, tolerance)
@@ -75,6 +89,11 @@ pub fn find_float<E>(
   var first = grid.floor(low.x), last = grid.ceil(high.x)
   var brent = Brent.new(sample_of(start, target), sample_of(end, target))
   var used = 2
+  prove tolerance.accepts(low.x, high.x) or limit == 2 + 2 * halvings(distance(first, last)) by {
+    unfold float_evaluation_limit
+    cases from <= to
+  }
+
   while not tolerance.accepts(low.x, high.x) {
     // The bracket straddles the target with the function's own values, and shrinks at each step.
     invariant low.value < target < high.value or low.value > target > high.value

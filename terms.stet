@@ -64,3 +64,7 @@ pub spec fn is_narrow(a: F64, b: F64, tolerance: Tolerance) -> Bool {
     or (high < 0.0 and high - low <= tolerance.relative * -high)
     or low.nextafter(high) == high
 }
+
+pub spec fn is_allowed(tolerance: Tolerance) -> Bool {
+  tolerance.absolute.is_finite() and tolerance.absolute >= 0.0 and 0.0 <= tolerance.relative <= 1.0
+}

@@ -62,6 +62,12 @@ test "an exact hit is found inside the range and at either end" {
   expect find_float(x => x * x, root * root, 0.0, 4.0, full) == :exact(root)
 }
 
+test "a hit at `from` is the answer, and `to` isn't evaluated" {
+  (from, to) = each((1.0, 4.0), (4.0, 1.0))
+  expect find_float(x => if x == from { 0.0 } else { panic("called") }, 0.0, from, to, full)
+    == :exact(from)
+}
+
 test "endpoints that are already close enough are all that's evaluated" {
   tolerance = Tolerance { absolute: 0.5 }
   expect float_evaluation_limit(0.9, 1.2, tolerance) == 2
@@ -86,7 +92,9 @@ test "bad endpoints are refused" {
   expect find_float(x => x, 2.0, 1.0, 1.0, full) fails :both_below
 }
 
-test "a bad tolerance or budget is refused before any call" {
+test "a NaN target, or a bad tolerance or budget, is refused before any call" {
+  expect find_float(_ => panic("called"), F64.nan(), 0.0, 1.0, full) fails :nan_target
+
   bad = each(-tiny, infinity, F64.nan())
   for tolerance in [
     Tolerance { absolute: bad },

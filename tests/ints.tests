@@ -17,6 +17,11 @@ test "an exact hit is found inside the range and at either end" {
   expect find_int(x => x * x, root * root, 100, 0) == :exact(root)
 }
 
+test "a hit at `from` is the answer, and `to` isn't evaluated" {
+  (from, to) = each((1, 9), (9, 1))
+  expect find_int(x => if x == from { 0 } else { panic("called") }, 0, from, to) == :exact(from)
+}
+
 test "a target between two values gives the neighbors on either side" {
   expect find_int(x => x * x, 50, 0, 100) == :narrowed(between((7, 49), (8, 64)))
   expect find_int(x => x * x, 50, -100, 0) == :narrowed(between((-7, 49), (-8, 64)))
@@ -58,6 +63,10 @@ test "a NaN is reported with the place where it came up" {
   bad = each(0, 8, 4, 6)
   expect find_int(x => if x == bad { F64.nan() } else { F64(x) }, 6.5, 0, 8) fails :nan_at_int(bad)
   expect find_int(x => F64(x), F64.nan(), 0, 8) fails :nan_target
+}
+
+test "a NaN target is refused before any call" {
+  expect find_int(_ => panic("called"), F64.nan(), 0, 8) fails :nan_target
 }
 
 type Unmeasurable { size: Int }
