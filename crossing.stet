@@ -88,6 +88,10 @@ pub fn find_int<Y: Ordered + Copy + Owned, E>(
   spec limit = int_evaluation_limit(from, to)
 
   claim if succeeds {
+    budget >= min(3, limit) and (f(from) == target or is_between(target, f(from), f(to)))
+  }
+
+  claim if succeeds {
     is_true_of(result, f, target) or is_stopped_on_hit(result, f, target, from, to)
   }
 
@@ -110,6 +114,24 @@ pub fn find_int<Y: Ordered + Copy + Owned, E>(
   claim if target != target or budget < min(3, limit) { evaluate_int never called }
   claim before evaluate_int<Y>(_, x) {
     if evaluate_int.calls.size == 0 { x == from } else { f(from) != target }
+  }
+
+  // A search is only refused for something that's really wrong with it.
+  claim if fails Problem(problem) {
+    match problem {
+      :both_below => f(from) < target and f(to) < target
+      :both_above => f(from) > target and f(to) > target
+      :nan_target => target != target
+      :nan_at_int(x) => is_between(x, from, to) and f(x) != f(x)
+      :budget_below(least) => budget < least == min(3, limit)
+      :endpoint_not_finite | :nan_at_float(_) | :bad_tolerance => false
+    }
+  }
+
+  // The first NaN ends the search, and is reported.
+  claim before evaluate_int<Y>(_, _) { evaluate_int never failed }
+  claim every evaluate_int<Y>(_, x) failed _ {
+    if f(x) returns value { fails :nan_at_int(x) and value != value }
   }
 
   claim terminates
@@ -147,6 +169,8 @@ pub fn find_int<Y: Ordered + Copy + Owned, E>(
 // The claims count this helper's calls, so the search has to call `f` through it.
 fn evaluate_int<Y: Ordered + Owned, E>(f: fn(Int) -> Y fails E, x: Int) -> Point<Int, Y>
     fails Problem | E {
+  claim if f(x) returns value { fails == (value != value) }
+
   value = f(x)
   if is_nan(value) { fail Problem.nan_at_int(x) }
   Point { x, value }

@@ -41,6 +41,11 @@ pub fn find_float<E>(
   budget: Int = unlimited,
 ) -> Answer<F64, F64> fails Problem | E {
   claim if succeeds {
+    budget >= min(3, float_evaluation_limit(from, to, tolerance))
+      and (f(from) == target or is_between(target, f(from), f(to)))
+  }
+
+  claim if succeeds {
     is_true_of(result, f, target) and is_within(result, from, to)
   }
 
@@ -69,6 +74,28 @@ pub fn find_float<E>(
 
   claim before evaluate_float(_, x) {
     if evaluate_float.calls.size == 0 { identical(x, from) } else { f(from) != target }
+  }
+
+  // A search is only refused for something that's really wrong with it.
+  claim if fails Problem(problem) {
+    match problem {
+      :both_below => f(from) < target and f(to) < target
+      :both_above => f(from) > target and f(to) > target
+      :endpoint_not_finite => not (from.is_finite() and to.is_finite())
+      :nan_target => target.is_nan()
+      :nan_at_float(x) => is_between(x, from, to) and f(x).is_nan()
+      :bad_tolerance => not is_allowed(tolerance)
+      :budget_below(least) => budget < least == min(3, float_evaluation_limit(from, to, tolerance))
+      :nan_at_int(_) => false
+    }
+  }
+
+  // The first NaN ends the search, and is reported.
+  claim before evaluate_float(_, _) { evaluate_float never failed }
+  claim every evaluate_float(_, x) failed _ {
+    if f(x) returns value {
+      value.is_nan() and fails :nan_at_float(at) and identical(at, x)
+    }
   }
 
   claim terminates
@@ -158,6 +185,8 @@ pub fn find_float<E>(
 
 // The claims count this helper's calls, so the search has to call `f` through it.
 fn evaluate_float<E>(f: fn(F64) -> F64 fails E, x: F64) -> Point<F64, F64> fails Problem | E {
+  claim if f(x) returns value { fails == value.is_nan() }
+
   value = f(x)
   if value.is_nan() { fail Problem.nan_at_float(x) }
   Point { x, value }

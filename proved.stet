@@ -1,38 +1,37 @@
 // This file is only here for its proofs, and the package's users can't import it. A generic search
 // is proved for the types and functions that it's given, so these give it any function at all.
-import ./crossing { Answer, Bracket, Tolerance, rounding_broke_order, find_float, find_int }
+import ./crossing {
+  Answer, Bracket, Tolerance, find_float, find_int, is_narrow, rounding_broke_order,
+}
 
-// The search is refused exactly when something is wrong with it.
-pub fn search_ints(
-  f: fn(Int) -> Int,
-  target: Int,
+pub fn search_ints_by_ints(f: fn(Int) -> Int, target: Int, from: Int, to: Int, budget: Int?) {
+  _ = search_ints(f, target, from, to, budget)
+}
+
+pub fn search_ints_by_floats(f: fn(Int) -> F64, target: F64, from: Int, to: Int, budget: Int?) {
+  _ = search_ints(f, target, from, to, budget)
+}
+
+pub fn search_ints_by_bools(f: fn(Int) -> Bool, target: Bool, from: Int, to: Int, budget: Int?) {
+  _ = search_ints(f, target, from, to, budget)
+}
+
+fn search_ints<Y: Ordered + Plain>(
+  f: fn(Int) -> Y,
+  target: Y,
   from: Int,
   to: Int,
-  budget: Int,
-) -> Answer<Int, Int> {
+  budget: Int?,
+) -> Answer<Int, Y> {
   spec least_budget = if -1 <= to - from <= 1 { 2 } else { 3 }
+  spec can_afford = (budget else least_budget) >= least_budget
+  spec straddles = f(from) <= target <= f(to) or f(to) <= target <= f(from)
 
-  claim succeeds
-    == (budget >= least_budget and min(f(from), f(to)) <= target <= max(f(from), f(to)))
-  claim never panics
+  // With a function that's never NaN, the search is refused exactly when something is wrong.
+  claim if every x: Int { f(x) == f(x) } { succeeds == (can_afford and straddles) }
 
-  find_int(f, target, from, to, budget)
-}
-
-pub fn search_ints_by_floats(
-  f: fn(Int) -> F64,
-  target: F64,
-  from: Int,
-  to: Int,
-  budget: Int,
-) -> Answer<Int, F64> {
-  claim never panics
-
-  find_int(f, target, from, to, budget)
-}
-
-// For a monotone function, a scan from `from` would meet nothing before it got to the answer.
-pub fn matches_scan(f: fn(Int) -> Int, target: Int, from: Int, to: Int) -> Answer<Int, Int> {
+  // For a monotone function, a scan from `from` would meet nothing before it got to the answer.
+  claim if is_monotone(f, min(from, to), max(from, to)) and can_afford and straddles { succeeds }
   claim if succeeds and is_monotone(f, min(from, to), max(from, to)) {
     match result {
       :exact(x) => f(x) == target and is_clear_before(f, target, from, x)
@@ -40,14 +39,20 @@ pub fn matches_scan(f: fn(Int) -> Int, target: Int, from: Int, to: Int) -> Answe
         passed = if f(from) < target { above.x } else { below.x }
         is_clear_before(f, target, from, passed)
       }
-      :out_of_budget(_) => false
+      :out_of_budget(_) => budget is not none
     }
   }
 
-  find_int(f, target, from, to)
+  claim never panics
+
+  if budget is some(most) {
+    find_int(f, target, from, to, most)
+  } else {
+    find_int(f, target, from, to)
+  }
 }
 
-pub spec fn is_monotone(f: fn(Int) -> Int, low: Int, high: Int) -> Bool {
+pub spec fn is_monotone<Y: Ordered>(f: fn(Int) -> Y, low: Int, high: Int) -> Bool {
   (every a: Int {
     every b: Int {
       if low <= a <= b <= high { f(a) <= f(b) }
@@ -61,7 +66,7 @@ pub spec fn is_monotone(f: fn(Int) -> Int, low: Int, high: Int) -> Bool {
 }
 
 // Every value from `from` up to `end`, and not including it, is on the side where the scan began.
-pub spec fn is_clear_before(f: fn(Int) -> Int, target: Int, from: Int, end: Int) -> Bool {
+pub spec fn is_clear_before<Y: Ordered>(f: fn(Int) -> Y, target: Y, from: Int, end: Int) -> Bool {
   every x: Int {
     if from <= x < end or end < x <= from {
       if f(from) < target { f(x) < target } else { f(x) > target }
@@ -84,8 +89,9 @@ pub fn search_floats(
     and tolerance.absolute >= 0.0
     and 0.0 <= tolerance.relative <= 1.0
   spec straddles = f(from) <= target <= f(to) or f(to) <= target <= f(from)
+  spec least_budget = if is_valid and is_narrow(from, to, tolerance) { 2 } else { 3 }
 
-  claim if budget >= 3 and (every x: F64 { not f(x).is_nan() }) {
+  claim if budget >= least_budget and (every x: F64 { not f(x).is_nan() }) {
     succeeds == (is_valid and straddles)
   }
 

@@ -119,6 +119,17 @@ test "a NaN is reported with the place where it came up" {
   expect place_of_nan(x => x / x.abs(), -1.0, 1.0) == 0.0
 }
 
+test "a NaN at any step is reported, and ends the search" {
+  bad_call = each(1..=40)
+  var tried = List<F64>()
+  place = place_of_nan(x => {
+    tried.push(x)
+    if tried.size == bad_call { F64.nan() } else { step(x, 0.3) }
+  }, -1.0, 4.0)
+
+  expect tried.size == bad_call and place == tried.last()
+}
+
 type Diverged {}
 
 test "the function's own failure is passed on" {

@@ -65,6 +65,20 @@ test "a NaN is reported with the place where it came up" {
   expect find_int(x => F64(x), F64.nan(), 0, 8) fails :nan_target
 }
 
+test "a NaN at any step is reported, and ends the search" {
+  bad_call = each(1..=66)
+  var tried = List<Int>()
+  _ = find_int(x => {
+    tried.push(x)
+    if tried.size == bad_call { F64.nan() } else { F64(x) }
+  }, -0.5, lowest, highest) catch :nan_at_int(x) {
+    expect tried.size == bad_call and x == tried[bad_call - 1]
+    return
+  }
+
+  panic("the NaN wasn't reported")
+}
+
 test "a NaN target is refused before any call" {
   expect find_int(_ => panic("called"), F64.nan(), 0, 8) fails :nan_target
 }
