@@ -1,0 +1,62 @@
+// A smaller budget only stops a search sooner. That compares two searches, which the claims don't.
+import crossing { Tolerance, find_float, find_int, unlimited }
+
+fn floats_tried(
+  f: fn(F64) -> F64,
+  from: F64,
+  to: F64,
+  tolerance: Tolerance,
+  budget: Int,
+) -> List<F64> {
+  var tried = List<F64>()
+  _ = find_float(x => {
+    tried.push(x)
+    f(x)
+  }, 0.0, from, to, tolerance, budget)
+
+  tried
+}
+
+fn ints_tried(f: fn(Int) -> Int, from: Int, to: Int, budget: Int) -> List<Int> {
+  var tried = List<Int>()
+  _ = find_int(x => {
+    tried.push(x)
+    f(x)
+  }, 0, from, to, budget)
+
+  tried
+}
+
+// Between them, these make the search interpolate, bisect by choice and bisect by force.
+type Shape = smooth | flat | jump | wavy
+
+fn Shape.at(self, x: F64) -> F64 {
+  match self {
+    :smooth => x.expm1()
+    :flat => x.powi(9)
+    :jump => if x < 0.0 { -1.0 } else { 1.0 }
+    :wavy => x + 0.9 * (40.0 * x).sin()
+  }
+}
+
+test "every budget gives the start of the same float search" {
+  shape = each(Shape.all)
+  tolerance = each(Tolerance {}, Tolerance { absolute: 1e-3 }, Tolerance { relative: 1e-9 })
+  (from, to) = each((-2.0, 5.0), (300.0, -2.0))
+  root = each(-1.999, 0.0, 0.3, 1.7, 4.0)
+
+  all = floats_tried(x => shape.at(x - root), from, to, tolerance, unlimited)
+  for budget in 3..=all.size + 1 {
+    expect floats_tried(x => shape.at(x - root), from, to, tolerance, budget)
+      == all.first_items(budget)
+  }
+}
+
+test "every budget gives the start of the same integer search" (from: Int, to: Int, other: Int) {
+  root = other.clamp(min(from, to), max(from, to))
+  all = ints_tried(x => Int(x > root) - Int(x < root), from, to, unlimited)
+  for budget in 3..=all.size + 1 {
+    expect ints_tried(x => Int(x > root) - Int(x < root), from, to, budget)
+      == all.first_items(budget)
+  }
+}
