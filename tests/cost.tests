@@ -91,12 +91,25 @@ fn Smooth.at(self, x: F64) -> F64 {
   }
 }
 
-test "a smooth function costs about what it does with Brent's own procedure" {
+test "from a close bracket, a smooth function costs about what Brent's own procedure does" {
   curve = each(Smooth.all)
   width = each(1e-2, 1e-3, 1e-6, 1e-9, 1e-12, 0.0)
   calls = calls_of_search(x => curve.at(x), curve.from, curve.to, Tolerance { absolute: width })
   expect calls <= calls_of_brent(x => curve.at(x), curve.from, curve.to, width) + 1
   expect calls < 20
+}
+
+// These are the README's figures.
+test "a smooth function costs more from a wider bracket, as with Brent's own procedure" {
+  (to, average) = each((32.0, 10), (1e3, 18), (1e6, 33), (1e9, 49))
+  var calls = 0, brent_calls = 0
+  for target in 1..=1000 {
+    calls += calls_of_search(x => x * x - F64(target), 0.0, to, Tolerance { absolute: 1e-9 })
+    brent_calls += calls_of_brent(x => x * x - F64(target), 0.0, to, 1e-9)
+  }
+
+  expect (calls + 500) / 1000 == average
+  expect calls <= brent_calls + 1000
 }
 
 test "a straight line takes one step" {
