@@ -68,6 +68,28 @@ test "a hit at `from` is the answer, and `to` isn't evaluated" {
     == :exact(from)
 }
 
+test "a hit at any step ends the search, even on the last evaluation of the budget" {
+  hit_call = each(3..=40)
+  var tried = List<F64>()
+  answer = find_float(
+    x => {
+      tried.push(x)
+      if tried.size == hit_call { 0.0 } else { step(x, 0.3) }
+    },
+    0.0,
+    -1.0,
+    4.0,
+    full,
+    budget: each(hit_call, 130),
+  )
+
+  expect tried.size == hit_call and answer == :exact(tried[hit_call - 1])
+}
+
+test "a coarse tolerance gives a bracket, even for a straight line" {
+  expect ends(find_float(x => x, 0.3, 0.0, 1.0, Tolerance { absolute: 0.25 })) == (0.25, 0.5)
+}
+
 test "endpoints that are already close enough are all that's evaluated" {
   tolerance = Tolerance { absolute: 0.5 }
   expect float_evaluation_limit(0.9, 1.2, tolerance) == 2
