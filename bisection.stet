@@ -29,6 +29,8 @@ pub proof fn limit_is_near_bisection(steps: Int, from: F64, to: F64, tolerance: 
     bisection_spans_few_cells(grid, steps, low, high, tolerance)
     points_are_ordered(grid, grid.floor(high) + 1, grid.ceil(high) - 1)
     points_are_ordered(grid, grid.floor(low), grid.ceil(high))
+
+    // Eight times as many cells cost three more halvings, which the limit counts twice.
     prove 0 < grid.ceil(high) - grid.floor(low) <= 8 << steps
     few_gaps_take_few_halvings(distance(grid.floor(low), grid.ceil(high)), steps)
   }
@@ -105,11 +107,8 @@ proof fn halving_cells_finishes(
   } else {
     index = first + (last - first) / 2
     middle = grid.point(index)
-    points_are_ordered(grid, index - 1, index)
-    points_are_ordered(grid, index, index + 1)
     points_are_ordered(grid, index, first + 1)
     points_are_ordered(grid, last - 1, index)
-    prove low < middle < high
     halving_cells_finishes(grid, steps - 1, first, index, low, middle, tolerance)
     halving_cells_finishes(grid, steps - 1, index, last, middle, high, tolerance)
   }

@@ -147,11 +147,14 @@ pub fn find_int<Y: Ordered + Copy + Owned, E>(
   // A hit doesn't end the search, since there may be another that's nearer to `from`.
   var used = 2
   while distance(near.x, far.x) > 1 {
+    // The bracket straddles the target with the function's own values, and shrinks at each step.
     invariant near.value == f(near.x) and far.value == f(far.x)
     invariant near.value < target <= far.value or near.value > target >= far.value
     invariant from <= near.x < far.x <= to or from >= near.x > far.x >= to
     invariant used == 2 or near.x != from or far.x != to
     invariant used > 2 or near.x == from and far.x == to
+
+    // What's left of the limit is enough to finish.
     invariant evaluate_int.calls.size == used and 2 <= used <= budget
     invariant used + halvings(distance(near.x, far.x)) <= limit
     decreases limit - used

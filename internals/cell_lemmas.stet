@@ -21,12 +21,8 @@ proof fn scale_fits(absolute: F64, significand: Int, exponent: Int) {
 
   claim rounds_down_to(units(absolute), max(significand.bit_width() - 1 + exponent, 0), 0)
 
-  units_of_bits(absolute)
   if significand > 0 {
     leading = significand.bit_width() - 1
-    shift_keeps_order(significand, 1 << leading, exponent)
-    shift_keeps_order(significand, 2 << leading, exponent)
-    shifts_add(1, leading, exponent)
     shifts_add(2, leading, exponent)
   }
 }
@@ -40,10 +36,7 @@ proof fn precision_fits(relative: F64) {
   claim rounds_down_to(units(relative), scale_of_one - precision, scale_of_one - fraction_bits)
 
   bits = magnitude_bits(relative)
-  units_of_bits(relative)
-  code_in_units(bits, fraction_bits)
   shifts_add(1, exponent_of(bits, fraction_bits), fraction_bits)
-  prove exponent_of(bits, fraction_bits) + fraction_bits <= scale_of_one - precision
 }
 
 // Any finite part of one cell is narrow.
@@ -86,16 +79,16 @@ proof fn positive_cell_is_narrow(
   point_in_units(grid, index)
   point_in_units(grid, index + 1)
   units_rise(grid.point(index), low)
-  units_rise(low, high)
   units_rise(high, grid.point(index + 1))
   cell_in_units(grid, index)
   width = units(high) - units(low)
+
+  // The evenly spaced cells meet the absolute tolerance, and the others meet the relative one.
+  // Where that's finer than floats are, a cell's ends are neighbors.
   if exponent_of(index, grid.precision) == 0 {
-    prove width <= 1 << grid.scale
     if grid.scale == 0 { close_floats_are_neighbors(low, high) }
   } else {
     shift_keeps_order(width, grid.cell_width(index), grid.precision)
-    prove width << grid.precision <= units(low)
     if grid.precision == fraction_bits {
       close_floats_are_neighbors(low, high)
     } else {
@@ -125,12 +118,8 @@ proof fn close_floats_are_neighbors(low: F64, high: F64) {
 
   bits = magnitude_bits(low)
   units_of_bits(low)
-  units_of_bits(high)
-  code_in_units(bits, fraction_bits)
   code_in_units(bits + 1, fraction_bits)
   worth_rises(bits + 2, magnitude_bits(high), fraction_bits)
-  prove 1 << exponent_of(bits, fraction_bits) <= 1 << exponent_of(bits + 1, fraction_bits)
-  prove magnitude_bits(high) <= bits + 1
 }
 
 proof fn fraction_is_within(width: Int, distance: Int, relative: Int, precision: Precision) {
@@ -162,7 +151,6 @@ proof fn cell_in_units(grid: Grid, index: Int) {
   shifts_add(1, exponent, grid.scale)
   shifts_add(1 << exponent, grid.precision, grid.scale)
   shifts_add(1 << exponent, grid.scale, grid.precision)
-  shift_keeps_order(worth(index, grid.precision), (1 << exponent) << grid.precision, grid.scale)
   shift_keeps_order(
     worth(index, grid.precision),
     2 * ((1 << exponent) << grid.precision),
@@ -200,10 +188,6 @@ proof fn units_rise(a: F64, b: F64) {
   require 0.0 <= a <= b
 
   claim 0 <= units(a) <= units(b)
-
-  units_of_bits(a)
-  units_of_bits(b)
-  worth_rises(magnitude_bits(a), magnitude_bits(b), fraction_bits)
 }
 
 proof fn units_of_bits(x: F64) {

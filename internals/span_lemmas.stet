@@ -36,18 +36,14 @@ proof fn four_cells_are_wide(
 
   claim not is_exactly_narrow(low, high, absolute, relative)
 
-  point_in_units(grid, index)
   point_in_units(grid, index + 4)
   if low >= 0.0 { units_rise(low, grid.point(index)) } else { units_rise(0.0, -low) }
-  units_rise(grid.point(index + 4), high)
   cells_widen(grid, index, 4)
   cell_in_units(grid, index)
 
   cell = grid.cell_width(index)
   width = units(high) - units(low)
   from_zero = max(0, max(units(low), -units(high)))
-  prove width >= 4 * cell and cell >= 1 << grid.scale
-  prove from_zero < 2 * (cell << grid.precision)
   fraction_is_beyond(width, cell, from_zero, units(relative), grid.precision)
 
   points_are_ordered(grid, index, index + 1)
@@ -65,7 +61,6 @@ proof fn cells_widen(grid: Grid, index: Int, count: Int) {
     cells_widen(grid, index, count - 1)
     cell_in_units(grid, index + count - 1)
     prove exponent_of(index, grid.precision) <= exponent_of(index + count - 1, grid.precision)
-    prove grid.cell_width(index) <= grid.cell_width(index + count - 1)
   }
 }
 
