@@ -18,7 +18,14 @@ expect_output() {
   fi
 }
 
-stet add "$package" "$name" > /dev/null
+# Under a name that Stet keeps for itself, the package would displace some of Stet's code. `stet add`
+# only warns of that.
+stet add "$package" "$name" > added.txt 2>&1 || { cat added.txt >&2; exit 1; }
+if grep "Stet's own" added.txt >&2; then exit 1; fi
+
+# The example builds under that name, and prints what its comments say.
+sed -n '/^```stet$/,/^```$/{/^```/!p;}' "$package/README.md" > src/main.stet
+expect_output "$(sed -n 's|.*Console.print(.*)  // ||p' src/main.stet)"
 
 # A program that searches for crossings is likely to use Stet's `math` too.
 cat > src/main.stet << END
