@@ -195,6 +195,7 @@ test "a function with many crossings gets a true answer within its budget" (seed
       expect noise(bracket.below.x, from, to, seed) < 0.0 < noise(bracket.above.x, from, to, seed)
 
       (low, high) = (bracket.low(), bracket.high())
+      expect not tried.any(x => low < x < high)
       expect limit == 2 or low > min(from, to) or high < max(from, to)
       expect (answer is :narrowed(_)) == is_narrow(low, high, tolerance)
       expect answer is :narrowed(_) or (tried.size == budget and budget < limit)

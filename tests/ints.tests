@@ -195,6 +195,7 @@ test "a function with many crossings gets a true answer within its budget" (
     :out_of_budget(bracket) => {
       expect noise(bracket.below.x, from, to, seed) < 0 <= noise(bracket.above.x, from, to, seed)
       expect tried.size == budget and budget < limit
+      expect not tried.any(x => bracket.low() < x < bracket.high())
       expect bracket.low() > min(from, to) or bracket.high() < max(from, to)
     }
   }
