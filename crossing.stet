@@ -139,27 +139,45 @@ pub fn find_int<Y: Ordered + Copy + Owned, E>(
   if is_nan(target) { fail Problem.nan_target }
   check_budget(budget, int_evaluation_limit(from, to))
 
-  var near = evaluate_int(f, from)
-  if near.value == target { return :exact(from) }
-  var far = evaluate_int(f, to)
-  check_sides(near, far, target)
+  start = evaluate_int(f, from)
+  if start.value == target { return :exact(from) }
+  end = evaluate_int(f, to)
+  check_sides(start, end, target)
 
-  // A hit doesn't end the search, since there may be another that's nearer to `from`.
-  var used = 2
+  narrow_int(f, target, start, end, budget - 2)
+}
+
+// Bisects between two points that have been evaluated, with at most `spare` more evaluations. `end`
+// may be a hit, and the search looks for the one that's nearest to `start`.
+fn narrow_int<Y: Ordered + Copy + Owned, E>(
+  f: fn(Int) -> Y fails E,
+  target: Y,
+  start: Point<Int, Y>,
+  end: Point<Int, Y>,
+  spare: Int,
+) -> Answer<Int, Y> fails Problem | E {
+  proved require start.value == f(start.x) and end.value == f(end.x)
+  proved require start.value < target <= end.value or start.value > target >= end.value
+  proved require spare >= 0
+
+  spec most = halvings(distance(start.x, end.x))
+
+  // A hit doesn't end the search, since there may be another that's nearer to `start`.
+  var near = start, far = end, used = 0
   while distance(near.x, far.x) > 1 {
     // The bracket straddles the target with the function's own values, and shrinks at each step.
     invariant near.value == f(near.x) and far.value == f(far.x)
     invariant near.value < target <= far.value or near.value > target >= far.value
-    invariant from <= near.x < far.x <= to or from >= near.x > far.x >= to
-    invariant used == 2 or near.x != from or far.x != to
-    invariant used > 2 or near.x == from and far.x == to
+    invariant start.x <= near.x < far.x <= end.x or start.x >= near.x > far.x >= end.x
+    invariant used == 0 or near.x != start.x or far.x != end.x
+    invariant used > 0 or near.x == start.x and far.x == end.x
 
     // What's left of the limit is enough to finish.
-    invariant evaluate_int.calls.size == used and 2 <= used <= budget
-    invariant used + halvings(distance(near.x, far.x)) <= limit
-    decreases limit - used
+    invariant evaluate_int.calls.size == used and 0 <= used <= spare
+    invariant used + halvings(distance(near.x, far.x)) <= most
+    decreases most - used
 
-    if used == budget { return :out_of_budget(bracket_of(near, far)) }
+    if used == spare { return :out_of_budget(bracket_of(near, far)) }
 
     middle = evaluate_int(f, midpoint(near.x, far.x))
     used += 1

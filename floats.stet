@@ -22,10 +22,13 @@ pub fn float_evaluation_limit(from: F64, to: F64, tolerance: Tolerance) -> Int f
   (low, high) = if from <= to { (from, to) } else { (to, from) }
   if tolerance.accepts(low, high) { return 2 }
 
-  // Bisection can finish in half of these steps, so Brent's method is free to waste the rest.
   grid = Grid.new(tolerance.absolute, tolerance.relative)
-  2 + 2 * halvings(distance(grid.floor(low), grid.ceil(high)))
+  2 + most_steps(grid.floor(low), grid.ceil(high))
 }
+
+// Returns the most steps that narrowing may take between these two points of the grid. Bisection
+// can finish in half of them, so Brent's method is free to waste the rest.
+fn most_steps(first: Int, last: Int) -> Int { 2 * halvings(distance(first, last)) }
 
 // Closes in on a crossing by Brent's method. `from` and `to` may be any finite floats, in either
 // order.
@@ -110,24 +113,40 @@ pub fn find_float<E>(
   if end.value == target { return :exact(to) }
   check_sides(start, end, target)
 
+  narrow_float(f, target, start, end, tolerance, budget - 2)
+}
+
+// Closes in between two points that have been evaluated, and whose values straddle the target, with
+// at most `spare` more evaluations.
+fn narrow_float<E>(
+  f: fn(F64) -> F64 fails E,
+  target: F64,
+  start: Point<F64, F64>,
+  end: Point<F64, F64>,
+  tolerance: Tolerance,
+  spare: Int,
+) -> Answer<F64, F64> fails Problem | E {
+  proved require start.value == f(start.x) and end.value == f(end.x)
+  proved require start.value < target < end.value or start.value > target > end.value
+  proved require start.x.is_finite(), end.x.is_finite(), tolerance.is_valid(), spare >= 0
+
+  (from, to) = (start.x, end.x)
+
   // Only the grid's points are tried, and those between `first` and `last` are in the bracket.
   grid = Grid.new(tolerance.absolute, tolerance.relative)
   var low = if from <= to { start } else { end }, high = if from <= to { end } else { start }
   var first = grid.floor(low.x), last = grid.ceil(high.x)
   var brent = Brent.new(sample_of(start, target), sample_of(end, target))
-  var used = 2
-  prove tolerance.accepts(low.x, high.x) or limit == 2 + 2 * halvings(distance(first, last)) by {
-    unfold float_evaluation_limit
-    cases from <= to
-  }
+  most = most_steps(first, last)
+  var used = 0
 
   while not tolerance.accepts(low.x, high.x) {
     // The bracket straddles the target with the function's own values, and shrinks at each step.
     invariant low.value < target < high.value or low.value > target > high.value
     invariant low.value == f(low.x) and high.value == f(high.x)
     invariant is_between(low.x, from, to) and is_between(high.x, from, to) and low.x <= high.x
-    invariant used == 2 or not (is_end(low.x, from, to) and is_end(high.x, from, to))
-    invariant used > 2 or is_narrow(from, to, tolerance) == tolerance.accepts(low.x, high.x)
+    invariant used == 0 or not (is_end(low.x, from, to) and is_end(high.x, from, to))
+    invariant used > 0 or is_narrow(from, to, tolerance) == tolerance.accepts(low.x, high.x)
 
     // Its ends are in the cell after `first` and the cell before `last`.
     invariant -grid.last_index() <= first < grid.last_index()
@@ -136,9 +155,9 @@ pub fn find_float<E>(
     invariant grid.point(last - 1) < high.x <= grid.point(last)
 
     // Bisection could still finish within the limit.
-    invariant evaluate_float.calls.size == used and 2 <= used <= budget and used <= limit
-    invariant tolerance.accepts(low.x, high.x) or used + halvings(distance(first, last)) <= limit
-    decreases limit - used
+    invariant evaluate_float.calls.size == used and 0 <= used <= spare and used <= most
+    invariant tolerance.accepts(low.x, high.x) or used + halvings(distance(first, last)) <= most
+    decreases most - used
 
     if i128(last) - first <= 1 {
       proof {
@@ -149,10 +168,10 @@ pub fn find_float<E>(
       rounding_broke_order(low.x, high.x, tolerance)
     }
 
-    if used == budget { return :out_of_budget(bracket_of(low, high)) }
+    if used == spare { return :out_of_budget(bracket_of(low, high)) }
 
     // Bisection is forced whenever it would take all the evaluations that are left.
-    index = if used + halvings(distance(first, last)) >= limit {
+    index = if used + halvings(distance(first, last)) >= most {
       midpoint(first, last)
     } else {
       inner_index(grid, brent.propose(tolerance.width_at(brent.best.x) / 2.0), first, last)
