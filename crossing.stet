@@ -3,7 +3,7 @@
 
 pub module
 
-part bisection, floats, terms
+part bisection, floats, guess_ints, terms
 
 // The default budget, which leaves only the search's own evaluation limit.
 pub const unlimited: Int = Int.max_value()
@@ -22,7 +22,7 @@ pub data Bracket<X, Y> { below: Point<X, Y>, above: Point<X, Y> }
 //   that's nearer to `to` may equal the target, since it isn't yet known to be the first hit.
 pub type Answer<X, Y> = exact(X) | narrowed(Bracket<X, Y>) | out_of_budget(Bracket<X, Y>)
 
-// Both searches fail with this one type, so that a function can use both without catching either.
+// Every search fails with this one type, so that a function can use several without catching any.
 pub type Problem =
   | both_below
   | both_above
@@ -32,6 +32,9 @@ pub type Problem =
   | nan_at_float(F64)
   | bad_tolerance
   | budget_below(Int)  // It holds the smallest budget that would have been accepted.
+  | bad_guess
+  | bad_step
+  | still_widening_int(Int, Int)  // It holds the lowest and highest x that the budget paid for.
 
 Problem is Shown {
   fn text(self) -> Text {
@@ -44,6 +47,9 @@ Problem is Shown {
       :nan_at_float(x) => "the function is NaN at {x}"
       :bad_tolerance => "a tolerance has to be finite and at least 0, and a relative one at most 1"
       :budget_below(least) => "the budget has to be at least {least} evaluations"
+      :bad_guess => "the guess is NaN or outside the endpoints"
+      :bad_step => "the step has to be finite and above 0"
+      :still_widening_int(low, high) => "the budget ran out after widening from {low} to {high}"
     }
   }
 }
@@ -124,7 +130,7 @@ pub fn find_int<Y: Ordered + Copy + Owned, E>(
       :nan_target => target != target
       :nan_at_int(x) => is_between(x, from, to) and f(x) != f(x)
       :budget_below(least) => budget < least == min(3, limit)
-      :endpoint_not_finite | :nan_at_float(_) | :bad_tolerance => false
+      else => false
     }
   }
 
@@ -211,9 +217,11 @@ fn check_budget(budget: Int, limit: Int) fails Problem {
 }
 
 fn check_sides<X, Y: Ordered>(a: Point<X, Y>, b: Point<X, Y>, target: Y) fails Problem {
-  if is_same_side(a.value, b.value, target) {
-    fail if a.value < target { Problem.both_below } else { Problem.both_above }
-  }
+  if is_same_side(a.value, b.value, target) { fail same_side_problem(a.value, target) }
+}
+
+fn same_side_problem<Y: Ordered>(value: Y, target: Y) -> Problem {
+  if value < target { :both_below } else { :both_above }
 }
 
 fn bracket_of<X, Y: Ordered>(take a: Point<X, Y>, take b: Point<X, Y>) -> Bracket<X, Y> {

@@ -89,7 +89,7 @@ pub fn find_float<E>(
       :nan_at_float(x) => is_between(x, from, to) and f(x).is_nan()
       :bad_tolerance => not is_allowed(tolerance)
       :budget_below(least) => budget < least == min(3, float_evaluation_limit(from, to, tolerance))
-      :nan_at_int(_) => false
+      else => false
     }
   }
 

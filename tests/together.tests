@@ -28,4 +28,7 @@ test "each problem says what's wrong" {
   expect "{Problem.nan_at_float(0.5)}" == "the function is NaN at 0.5"
   expect "{Problem.bad_tolerance}".starts_with("a tolerance has to be finite")
   expect "{Problem.budget_below(3)}" == "the budget has to be at least 3 evaluations"
+  expect "{Problem.bad_guess}" == "the guess is NaN or outside the endpoints"
+  expect "{Problem.bad_step}" == "the step has to be finite and above 0"
+  expect "{Problem.still_widening_int(4, 9)}" == "the budget ran out after widening from 4 to 9"
 }
