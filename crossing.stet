@@ -3,7 +3,7 @@
 
 pub module
 
-part bisection, floats, guess_ints, terms
+part bisection, floats, guess_floats, guess_ints, terms
 
 // The default budget, which leaves only the search's own evaluation limit.
 pub const unlimited: Int = Int.max_value()
@@ -34,7 +34,8 @@ pub type Problem =
   | budget_below(Int)  // It holds the smallest budget that would have been accepted.
   | bad_guess
   | bad_step
-  | still_widening_int(Int, Int)  // It holds the lowest and highest x that the budget paid for.
+  | still_widening_int(Int, Int)  // These two hold the lowest and highest x that were tried.
+  | still_widening_float(F64, F64)
 
 Problem is Shown {
   fn text(self) -> Text {
@@ -50,6 +51,7 @@ Problem is Shown {
       :bad_guess => "the guess is NaN or outside the endpoints"
       :bad_step => "the step has to be finite and above 0"
       :still_widening_int(low, high) => "the budget ran out after widening from {low} to {high}"
+      :still_widening_float(low, high) => "the budget ran out after widening from {low} to {high}"
     }
   }
 }

@@ -31,4 +31,5 @@ test "each problem says what's wrong" {
   expect "{Problem.bad_guess}" == "the guess is NaN or outside the endpoints"
   expect "{Problem.bad_step}" == "the step has to be finite and above 0"
   expect "{Problem.still_widening_int(4, 9)}" == "the budget ran out after widening from 4 to 9"
+  expect "{Problem.still_widening_float(0.5, 2.5)}".ends_with("after widening from 0.5 to 2.5")
 }
