@@ -41,7 +41,8 @@ pub fn find_float_from_guess<E>(
 
   // These are the outermost points so far.
   var from_side = start, to_side = start, used = 1
-  var from_strides = Strides.new(guess, step, from), to_strides = Strides.new(guess, step, to)
+  stride = max(step, tolerance.least_stride(guess))
+  var from_strides = Strides.new(guess, stride, from), to_strides = Strides.new(guess, stride, to)
   loop {
     is_from_done = from_side.x.bits() == from.bits()
     is_to_done = to_side.x.bits() == to.bits()
@@ -50,10 +51,20 @@ pub fn find_float_from_guess<E>(
       fail Problem.still_widening_float(min(from_side.x, to_side.x), max(from_side.x, to_side.x))
     }
 
+    // A crossing is likeliest near the guess, so the first half of the evaluations always double.
+    // The rest are spread evenly over the points that remain, if there are too many to try.
+    var skipped = 0
+    if used >= most / 2 {
+      from_points = if is_from_done { 0 } else { from_strides.points_left() }
+      to_points = if is_to_done { 0 } else { to_strides.points_left() }
+      skipped = (from_points + to_points - 1) / (most - used)
+    }
+
     is_to_behind = to_strides.doublings <= from_strides.doublings
     is_toward_to = is_from_done or (is_to_behind and not is_to_done)
     (last, end) = if is_toward_to { (to_side, to) } else { (from_side, from) }
     edit strides = if is_toward_to { to_strides } else { from_strides }
+    strides.skip(skipped)
 
     // The endpoints are forced once they'd take all of widening's evaluations that are left.
     can_spare = used + Int(not is_from_done) + Int(not is_to_done) < most
@@ -77,3 +88,6 @@ pub fn find_float_from_guess<E>(
     if is_toward_to { to_side = probe } else { from_side = probe }
   }
 }
+
+// Returns a stride that's within the tolerance on either side of x. A shorter one would be wasted.
+fn Tolerance.least_stride(self, x: F64) -> F64 { max(@absolute, @relative * x.abs() / 2.0) }

@@ -8,10 +8,10 @@ const most_doublings = 2099
 type Doublings = Int where 0 <= it <= most_doublings
 
 // The next point is `step * 2^doublings` from the guess. `step` has the sign of its side.
-pub type Strides { guess: F64, step: F64, pub readonly doublings: Doublings }
+pub type Strides { guess: F64, step: F64, end: F64, pub readonly doublings: Doublings }
 
 pub fn Strides.new(guess: F64, step: F64, end: F64) -> Strides {
-  var strides = Strides { guess, step: if end < guess { -step } else { step }, doublings: 0 }
+  var strides = Strides { guess, step: if end < guess { -step } else { step }, end, doublings: 0 }
   strides.move_past(guess)
   strides
 }
@@ -28,4 +28,16 @@ pub fn Strides.point(self) -> F64 {
 // Doubles the stride until it gives a point that doesn't round to `tried`.
 pub fn Strides.move_past(edit self, tried: F64) {
   while @doublings < most_doublings and @point() == tried { @doublings += 1 }
+}
+
+// Returns about how many more points it would take to reach the endpoint by doubling.
+pub fn Strides.points_left(self) -> Int {
+  // A distance that overflows is still under 2^1025.
+  needed = min((@end - @guess).abs().log2(), 1025.0) - @step.abs().log2()
+  1 + needed.ceil().to_int_clamped(@doublings, most_doublings) - @doublings
+}
+
+// Passes over this many points.
+pub fn Strides.skip(edit self, points: Size) {
+  @doublings = min(@doublings + points, most_doublings)
 }

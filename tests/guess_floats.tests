@@ -232,3 +232,65 @@ test "it narrows just as an ordinary search of its first bracket would" {
   run = Search { from, to, guess: 0.0, step: 4.0 }.run(x => x * x * x, target)
   expect run.outcome == :answered(answer) and run.tried.filter(x => 0.0 < x < 4.0) == tried[2..]
 }
+
+test "a step that's finer than the tolerance is lengthened" {
+  tolerance = each(Tolerance { absolute: 0.5 }, Tolerance { relative: 0.125 })
+  search = Search { from: 0.0, to: 100.0, tolerance, guess: 8.0, step: 1e-300, budget: 5 }
+  expect search.run(_ => 1.0, 0.0).tried == [8.0, 8.5, 7.5, 9.0, 7.0]
+}
+
+// The model: every point that plain doubling tries, if it never meets the target.
+fn Search.doubled(self) -> List<F64> {
+  var points: List<F64> = [@guess], reach = @step
+  while not (points.has(@from) and points.has(@to)) {
+    for end in [@to, @from] {
+      x = if @guess < end { min(@guess + reach, end) } else { max(@guess - reach, end) }
+      points.push_unique(x)
+    }
+
+    reach *= 2.0
+  }
+
+  points
+}
+
+test "it doubles all the way if that leaves room to narrow, and otherwise for half of that room" (
+  seed: u64,
+) {
+  var rng = random.new(seed)
+  (from, to) = (-rng.float().ldexp(rng.below(300)), rng.float().ldexp(rng.below(300)))
+  search = Search {
+    from,
+    to,
+    tolerance: each(full, fine, Tolerance { relative: 1e-3 }),
+    guess: each(from, 0.0, min(to, 1.0)),
+    step: 1.0 + rng.float(),
+  }
+
+  if search.step < search.tolerance.relative * search.guess.abs() { return }
+
+  room = 2 * float_evaluation_limit(from, to, search.tolerance) + 2
+  (tried, doubled) = (search.run(_ => 1.0, 0.0).tried, search.doubled())
+  if doubled.size <= room {
+    expect tried == doubled
+  } else {
+    expect tried.size <= room and tried[..room / 2] == doubled[..room / 2]
+    expect tried.all(x => doubled.has(x))
+  }
+}
+
+test "lengthened strides are spread out, so a distant crossing is met before the endpoints" {
+  target = each(1e-200, 1.0, -1.0, 1e200)
+  search = Search { from: -huge, to: huge, tolerance: full, guess: 0.0, step: 1e-300 }
+  run = search.run(x => x, target)
+  expect run.outcome == :answered(:exact(target))
+  expect run.tried.all(x => x.abs() <= 1e10 * target.abs())
+}
+
+test "the longest widening leaves enough for the hardest narrowing" {
+  tolerance = each(full, fine, Tolerance { relative: 1e-3 }, Tolerance { relative: 1.0 })
+  jump = each(-huge, -1e305, 1e305, huge.nextafter(0.0))
+  search = Search { from: -huge, to: huge, tolerance, guess: 0.0, step: F64.from_bits(1) }
+  (low, high) = search.run(x => if x <= jump { -1.0 } else { 1.0 }, 0.0).ends()
+  expect low <= jump < high and is_narrow(low, high, tolerance)
+}
