@@ -170,6 +170,10 @@ fn narrow_int<Y: Ordered + Copy + Owned, E>(
 
   spec most = halvings(distance(start.x, end.x))
 
+  claim before evaluate_int<Y>(_, x) {
+    is_inside(x, start.x, end.x) and every evaluate_int<Y>(_, earlier) returned _ { earlier != x }
+  }
+
   // A hit doesn't end the search, since there may be another that's nearer to `start`.
   var near = start, far = end, used = 0
   while distance(near.x, far.x) > 1 {
@@ -179,6 +183,9 @@ fn narrow_int<Y: Ordered + Copy + Owned, E>(
     invariant start.x <= near.x < far.x <= end.x or start.x >= near.x > far.x >= end.x
     invariant used == 0 or near.x != start.x or far.x != end.x
     invariant used > 0 or near.x == start.x and far.x == end.x
+
+    // Nothing inside it has been tried.
+    invariant every evaluate_int<Y>(_, x) returned _ { not is_inside(x, near.x, far.x) }
 
     // What's left of the limit is enough to finish.
     invariant evaluate_int.calls.size == used and 0 <= used <= spare

@@ -1,7 +1,8 @@
 // This file is only here for its proofs, and the package's users can't import it. A generic search
 // is proved for the types and functions that it's given, so these give it any function at all.
 import ./crossing {
-  Answer, Bracket, Tolerance, find_float, find_int, is_narrow, rounding_broke_order,
+  Answer, Bracket, Tolerance, find_float, find_int, find_int_from_guess, int_guess_evaluation_limit,
+  is_between, is_narrow, rounding_broke_order,
 }
 
 pub fn search_ints_by_ints(f: fn(Int) -> Int, target: Int, from: Int, to: Int, budget: Int?) {
@@ -50,6 +51,46 @@ fn search_ints<Y: Ordered + Plain>(
   } else {
     find_int(f, target, from, to)
   }
+}
+
+pub fn guess_ints_by_ints(f: fn(Int) -> Int, target: Int, search: GuessedInts) {
+  _ = guess_ints(f, target, search)
+}
+
+pub fn guess_ints_by_floats(f: fn(Int) -> F64, target: F64, search: GuessedInts) {
+  _ = guess_ints(f, target, search)
+}
+
+pub fn guess_ints_by_bools(f: fn(Int) -> Bool, target: Bool, search: GuessedInts) {
+  _ = guess_ints(f, target, search)
+}
+
+pub data GuessedInts { from: Int, to: Int, guess: Int, step: Int, budget: Int }
+
+fn guess_ints<Y: Ordered + Plain>(
+  f: fn(Int) -> Y,
+  target: Y,
+  search: GuessedInts,
+) -> Answer<Int, Y> {
+  spec from = search.from
+  spec to = search.to
+  spec is_valid = is_between(search.guess, from, to) and search.step > 0
+  spec can_finish = is_valid and search.budget >= int_guess_evaluation_limit(from, to)
+  spec straddles = f(from) <= target <= f(to) or f(to) <= target <= f(from)
+
+  // With a function that's never NaN, it finds a crossing whenever the endpoints straddle one.
+  claim if can_finish and straddles and (every x: Int { f(x) == f(x) }) {
+    succeeds and result is not :out_of_budget(_)
+  }
+
+  // For a monotone function, it gives the ordinary search's answer, and fails if that does.
+  claim if can_finish and is_monotone(f, min(from, to), max(from, to)) {
+    succeeds == straddles and if succeeds { result == find_int(f, target, from, to) }
+  }
+
+  claim never panics
+
+  find_int_from_guess(f, target, search.from, search.to, search.guess, search.step, search.budget)
 }
 
 pub spec fn is_monotone<Y: Ordered>(f: fn(Int) -> Y, low: Int, high: Int) -> Bool {

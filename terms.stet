@@ -54,6 +54,8 @@ pub spec fn is_smaller<X: Ordered, Y>(answer: Answer<X, Y>, from: X, to: X) -> B
 
 pub spec fn is_between<X: Ordered>(x: X, a: X, b: X) -> Bool { a <= x <= b or b <= x <= a }
 
+pub spec fn is_inside<X: Ordered>(x: X, a: X, b: X) -> Bool { a < x < b or b < x < a }
+
 pub spec fn is_end<X: Equal>(x: X, a: X, b: X) -> Bool { x == a or x == b }
 
 // The ends, in either order, are as close as the tolerance asks or as floats can be.
