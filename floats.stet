@@ -130,6 +130,44 @@ fn narrow_float<E>(
   proved require start.value < target < end.value or start.value > target > end.value
   proved require start.x.is_finite(), end.x.is_finite(), tolerance.is_valid(), spare >= 0
 
+  claim if succeeds {
+    is_true_of(result, f, target) and is_within(result, start.x, end.x)
+  }
+
+  claim if succeeds and not is_narrow(start.x, end.x, tolerance) {
+    is_smaller(result, start.x, end.x) or (spare == 0 and result is :out_of_budget(_))
+  }
+
+  claim if succeeds and result is :narrowed(Bracket { below, above }) {
+    is_narrow(below.x, above.x, tolerance)
+  }
+
+  // The values alone don't show this, since a function can tell 0.0 from -0.0.
+  claim if succeeds and result is :narrowed(bracket) | :out_of_budget(bracket) {
+    bracket.below.x != bracket.above.x or start.x == end.x
+  }
+
+  claim if succeeds and result is :out_of_budget(_) {
+    evaluate_float.calls.size == spare < float_evaluation_limit(start.x, end.x, tolerance) - 2
+  }
+
+  claim evaluate_float.calls.size <= spare
+  claim evaluate_float.calls.size <= float_evaluation_limit(start.x, end.x, tolerance) - 2
+  claim before evaluate_float(_, x) {
+    is_inside(x, start.x, end.x) and every evaluate_float(_, earlier) returned _ { earlier != x }
+  }
+
+  claim if fails Problem(problem) {
+    problem is :nan_at_float(x) and is_inside(x, start.x, end.x) and f(x).is_nan()
+  }
+
+  claim before evaluate_float(_, _) { evaluate_float never failed }
+  claim every evaluate_float(_, x) failed _ {
+    if f(x) returns value {
+      value.is_nan() and fails :nan_at_float(at) and identical(at, x)
+    }
+  }
+
   (from, to) = (start.x, end.x)
 
   // Only the grid's points are tried, and those between `first` and `last` are in the bracket.
@@ -139,12 +177,18 @@ fn narrow_float<E>(
   var brent = Brent.new(sample_of(start, target), sample_of(end, target))
   most = most_steps(first, last)
   var used = 0
+  spec limit = float_evaluation_limit(from, to, tolerance)
+  prove tolerance.accepts(low.x, high.x) or limit == 2 + most by {
+    unfold float_evaluation_limit
+    cases from <= to
+  }
 
   while not tolerance.accepts(low.x, high.x) {
     // The bracket straddles the target with the function's own values, and shrinks at each step.
     invariant low.value < target < high.value or low.value > target > high.value
     invariant low.value == f(low.x) and high.value == f(high.x)
     invariant is_between(low.x, from, to) and is_between(high.x, from, to) and low.x <= high.x
+    invariant low.x < high.x or from == to
     invariant used == 0 or not (is_end(low.x, from, to) and is_end(high.x, from, to))
     invariant used > 0 or is_narrow(from, to, tolerance) == tolerance.accepts(low.x, high.x)
 
@@ -154,10 +198,14 @@ fn narrow_float<E>(
     invariant grid.point(first) <= low.x < grid.point(first + 1)
     invariant grid.point(last - 1) < high.x <= grid.point(last)
 
+    // Nothing inside it has been tried.
+    invariant every evaluate_float(_, x) returned _ { not (low.x < x < high.x) }
+
     // Bisection could still finish within the limit.
-    invariant evaluate_float.calls.size == used and 0 <= used <= spare and used <= most
-    invariant tolerance.accepts(low.x, high.x) or used + halvings(distance(first, last)) <= most
-    decreases most - used
+    invariant evaluate_float.calls.size == used and 0 <= used <= spare and used <= limit - 2
+    invariant tolerance.accepts(low.x, high.x)
+      or used + halvings(distance(first, last)) <= most == limit - 2
+    decreases limit - used
 
     if i128(last) - first <= 1 {
       proof {

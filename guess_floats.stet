@@ -7,6 +7,11 @@ import ./internals/strides { Strides }
 // Returns the most calls that `find_float_from_guess` can make to its function, whatever the guess
 // and step. It's never more than 390.
 pub fn float_guess_evaluation_limit(from: F64, to: F64, tolerance: Tolerance) -> Int fails Problem {
+  claim succeeds == (from.is_finite() and to.is_finite() and is_allowed(tolerance))
+  claim if succeeds {
+    result <= 3 * float_evaluation_limit(from, to, tolerance) and result <= 390
+  }
+
   3 * float_evaluation_limit(from, to, tolerance)
 }
 
@@ -26,6 +31,76 @@ pub fn find_float_from_guess<E>(
   step: F64,
   budget: Int = unlimited,
 ) -> Answer<F64, F64> fails Problem | E {
+  spec is_valid = not target.is_nan()
+    and is_between(guess, from, to)
+    and step.is_finite()
+    and step > 0.0
+    and float_evaluation_limit(from, to, tolerance) returns ordinary
+    and budget >= min(3, ordinary)
+
+  claim if succeeds {
+    is_valid and is_true_of(result, f, target) and is_within(result, from, to)
+  }
+
+  claim if succeeds and not is_narrow(from, to, tolerance) { is_smaller(result, from, to) }
+  claim if succeeds and result is :narrowed(Bracket { below, above }) {
+    is_narrow(below.x, above.x, tolerance)
+  }
+
+  claim if succeeds and result is :out_of_budget(_) {
+    evaluate_float.calls.size == budget < float_guess_evaluation_limit(from, to, tolerance)
+  }
+
+  claim evaluate_float.calls.size <= max(budget, 0)
+  claim if float_guess_evaluation_limit(from, to, tolerance) returns limit {
+    evaluate_float.calls.size <= limit
+  }
+
+  // Bad arguments cost no evaluation, the guess comes first, and no place is tried twice. Endpoints
+  // of 0.0 and -0.0 are two places.
+  claim before evaluate_float(_, x) { is_valid and is_between(x, from, to) }
+  claim before evaluate_float(_, x) { evaluate_float.calls.size > 0 or x == guess }
+  claim before evaluate_float(_, x) {
+    every evaluate_float(_, earlier) returned _ {
+      earlier != x or (from == to and not identical(earlier, x))
+    }
+  }
+
+  // A search only fails for something that's really wrong with it.
+  claim if fails Problem(problem) {
+    match problem {
+      :both_below => f(from) < target and f(to) < target
+      :both_above => f(from) > target and f(to) > target
+      :endpoint_not_finite => not (from.is_finite() and to.is_finite())
+      :nan_target => target.is_nan()
+      :nan_at_float(x) => is_between(x, from, to) and f(x).is_nan()
+      :bad_tolerance => not is_allowed(tolerance)
+      :budget_below(least) => budget < least == min(3, float_evaluation_limit(from, to, tolerance))
+      :bad_guess => not is_between(guess, from, to)
+      :bad_step => not (step.is_finite() and step > 0.0)
+      :still_widening_float(_, _) => {
+        evaluate_float.calls.size == budget < float_guess_evaluation_limit(from, to, tolerance)
+      }
+      else => false
+    }
+  }
+
+  claim if fails Problem(:still_widening_float(low, high)) {
+    (every evaluate_float(_, x) returned _ { low <= x <= high })
+      and (any evaluate_float(_, x) returned _ { x == low })
+      and (any evaluate_float(_, x) returned _ { x == high })
+  }
+
+  // The first NaN ends the search, and is reported.
+  claim before evaluate_float(_, _) { evaluate_float never failed }
+  claim every evaluate_float(_, x) failed _ {
+    if f(x) returns value {
+      value.is_nan() and fails :nan_at_float(at) and identical(at, x)
+    }
+  }
+
+  claim terminates
+
   ordinary_limit = float_evaluation_limit(from, to, tolerance)
   if target.is_nan() { fail Problem.nan_target }
   if not (from <= guess <= to or to <= guess <= from) { fail Problem.bad_guess }
@@ -44,6 +119,28 @@ pub fn find_float_from_guess<E>(
   stride = max(step, tolerance.least_stride(guess))
   var from_strides = Strides.new(guess, stride, from), to_strides = Strides.new(guess, stride, to)
   loop {
+    // They hold the function's own values, on the guess's side of the target.
+    invariant from_side.value == f(from_side.x) and to_side.value == f(to_side.x)
+    invariant is_same_side(from_side.value, start.value, target)
+    invariant is_same_side(to_side.value, start.value, target)
+
+    // All that's been tried is between them.
+    invariant from <= from_side.x <= to_side.x <= to or from >= from_side.x >= to_side.x >= to
+    invariant from_side.x != from or identical(from_side.x, from)
+    invariant to_side.x != to or identical(to_side.x, to) or from == to
+    invariant every evaluate_float(_, x) returned _ { is_between(x, from_side.x, to_side.x) }
+    invariant any evaluate_float(_, x) returned _ { x == from_side.x }
+    invariant any evaluate_float(_, x) returned _ { x == to_side.x }
+    invariant evaluate_float never failed
+    invariant used == 1 or from_side.x != to_side.x or (from == to and identical(to_side.x, to))
+    invariant used > 1 or every evaluate_float(_, x) returned _ { identical(x, to_side.x) }
+
+    // There are still enough evaluations to try both endpoints.
+    invariant evaluate_float.calls.size == used and 1 <= used <= budget
+    invariant used + Int(not identical(from_side.x, from)) + Int(not identical(to_side.x, to))
+      <= most
+    decreases most - used
+
     is_from_done = from_side.x.bits() == from.bits()
     is_to_done = to_side.x.bits() == to.bits()
     if is_from_done and is_to_done { fail same_side_problem(start.value, target) }
@@ -82,7 +179,26 @@ pub fn find_float_from_guess<E>(
     if probe.value == target { return :exact(x) }
     if not is_same_side(probe.value, last.value, target) {
       (near, far) = if is_toward_to { (last, probe) } else { (probe, last) }
-      return narrow_float(f, target, near, far, tolerance, budget - used)
+      proof inner_limit_is_no_more(from, to, near.x, far.x, tolerance)
+      if float_evaluation_limit(near.x, far.x, tolerance) > ordinary_limit {
+        rounding_widened_part(from, to, near.x, far.x, tolerance)
+      }
+
+      answer = narrow_float(f, target, near, far, tolerance, budget - used)
+
+      // A bracket that's as wide as the endpoints has only cost two evaluations, so it's narrowed.
+      prove if not is_narrow(from, to, tolerance) { is_smaller(answer, from, to) } by {
+        prove from <= near.x < far.x <= to or from >= near.x > far.x >= to
+        if near.x == from and far.x == to {
+          prove used == 2 and not is_narrow(near.x, far.x, tolerance)
+          prove budget > 2 or float_evaluation_limit(near.x, far.x, tolerance) == 2
+          prove is_smaller(answer, near.x, far.x)
+        } else {
+          prove is_smaller(answer, from, to)
+        }
+      }
+
+      return answer
     }
 
     if is_toward_to { to_side = probe } else { from_side = probe }
@@ -91,3 +207,53 @@ pub fn find_float_from_guess<E>(
 
 // Returns a stride that's within the tolerance on either side of x. A shorter one would be wasted.
 fn Tolerance.least_stride(self, x: F64) -> F64 { max(@absolute, @relative * x.abs() / 2.0) }
+
+// IEEE 754's rounding keeps order, so any part of a narrow bracket is narrow too. The prover can't
+// see that, so callers prove that they only get here if it's false.
+internal fn rounding_widened_part(
+  from: F64,
+  to: F64,
+  a: F64,
+  b: F64,
+  tolerance: Tolerance,
+) -> never {
+  proved require is_between(a, from, to), is_between(b, from, to)
+  proved require is_narrow(from, to, tolerance), not is_narrow(a, b, tolerance)
+
+  panic("rounding makes the bracket from {a} to {b} wider than that from {from} to {to}")
+}
+
+// A bracket inside the endpoints spans no more of the grid's cells than they do.
+proof fn inner_limit_is_no_more(from: F64, to: F64, a: F64, b: F64, tolerance: Tolerance) {
+  require from.is_finite(), to.is_finite(), tolerance.is_valid()
+  require is_between(a, from, to), is_between(b, from, to)
+
+  claim float_evaluation_limit(a, b, tolerance) <= float_evaluation_limit(from, to, tolerance)
+    or (is_narrow(from, to, tolerance) and not is_narrow(a, b, tolerance))
+
+  grid = Grid.new(tolerance.absolute, tolerance.relative)
+  (low, high) = if from <= to { (from, to) } else { (to, from) }
+  (inner_low, inner_high) = if a <= b { (a, b) } else { (b, a) }
+  (first, last) = (grid.floor(low), grid.ceil(high))
+  (inner_first, inner_last) = (grid.floor(inner_low), grid.ceil(inner_high))
+  if not is_narrow(a, b, tolerance) and not is_narrow(from, to, tolerance) {
+    prove first <= inner_first <= inner_last <= last by {
+      points_are_ordered(grid, first, inner_first + 1)
+      points_are_ordered(grid, inner_first + 1, first)
+      points_are_ordered(grid, last, inner_last - 1)
+      points_are_ordered(grid, inner_last - 1, last)
+      points_are_ordered(grid, inner_last, inner_first)
+    }
+
+    prove most_steps(inner_first, inner_last) <= most_steps(first, last)
+    prove float_evaluation_limit(from, to, tolerance) == 2 + most_steps(first, last) by {
+      unfold float_evaluation_limit
+      cases from <= to
+    }
+
+    prove float_evaluation_limit(a, b, tolerance) == 2 + most_steps(inner_first, inner_last) by {
+      unfold float_evaluation_limit
+      cases a <= b
+    }
+  }
+}

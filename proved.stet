@@ -1,8 +1,9 @@
 // This file is only here for its proofs, and the package's users can't import it. A generic search
 // is proved for the types and functions that it's given, so these give it any function at all.
 import ./crossing {
-  Answer, Bracket, Tolerance, find_float, find_int, find_int_from_guess, int_guess_evaluation_limit,
-  is_between, is_narrow, rounding_broke_order,
+  Answer, Bracket, Tolerance, find_float, find_float_from_guess, find_int, find_int_from_guess,
+  int_guess_evaluation_limit, is_between, is_narrow, rounding_broke_order, rounding_widened_part,
+  float_guess_evaluation_limit,
 }
 
 pub fn search_ints_by_ints(f: fn(Int) -> Int, target: Int, from: Int, to: Int, budget: Int?) {
@@ -139,4 +140,29 @@ pub fn search_floats(
   claim never panics except [rounding_broke_order]
 
   find_float(f, target, from, to, tolerance, budget)
+}
+
+// With a function that's never NaN, it finds a crossing whenever the endpoints straddle one.
+pub fn guess_floats(
+  f: fn(F64) -> F64,
+  target: F64,
+  from: F64,
+  to: F64,
+  tolerance: Tolerance,
+  guess: F64,
+  step: F64,
+  budget: Int,
+) -> Answer<F64, F64> {
+  spec is_valid = is_between(guess, from, to) and step.is_finite() and step > 0.0
+  spec can_finish =
+    is_valid and float_guess_evaluation_limit(from, to, tolerance) returns limit and budget >= limit
+  spec straddles = f(from) <= target <= f(to) or f(to) <= target <= f(from)
+
+  claim if can_finish and straddles and (every x: F64 { not f(x).is_nan() }) {
+    succeeds and result is not :out_of_budget(_)
+  }
+
+  claim never panics except [rounding_broke_order, rounding_widened_part]
+
+  find_float_from_guess(f, target, from, to, tolerance, guess, step, budget)
 }

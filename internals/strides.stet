@@ -27,7 +27,11 @@ pub fn Strides.point(self) -> F64 {
 
 // Doubles the stride until it gives a point that doesn't round to `tried`.
 pub fn Strides.move_past(edit self, tried: F64) {
-  while @doublings < most_doublings and @point() == tried { @doublings += 1 }
+  while @doublings < most_doublings and @point() == tried {
+    decreases most_doublings - @doublings
+
+    @doublings += 1
+  }
 }
 
 // Returns about how many more points it would take to reach the endpoint by doubling.
