@@ -294,3 +294,35 @@ test "the longest widening leaves enough for the hardest narrowing" {
   (low, high) = search.run(x => if x <= jump { -1.0 } else { 1.0 }, 0.0).ends()
   expect low <= jump < high and is_narrow(low, high, tolerance)
 }
+
+// These are the README's figures.
+test "a guess costs more the further off it is" {
+  (error, average) = each((0.1, 7), (10.0, 17), (1e3, 36), (1e6, 73))
+  var calls = 0
+  for target in 1..=1000 {
+    search = Search { from: 0.0, to: 1e9, guess: F64(target).sqrt() + error }
+    calls += search.run(x => x * x, F64(target)).tried.size
+  }
+
+  expect (calls + 500) / 1000 == average
+}
+
+test "endpoints that are already close enough leave nothing to narrow" (seed: u64) {
+  var rng = random.new(seed)
+  from = wild(edit rng, 0)
+  to = from * (1.0 - rng.float().ldexp(-1 - rng.below(53)))
+  (low, high) = (min(from, to), max(from, to))
+  guess = (low + rng.float() * (high - low)).clamp(low, high)
+  tolerance = each(
+    Tolerance { absolute: high - low },
+    Tolerance { relative: min(1.0, ((high - low) / to.abs()).nextafter(2.0)) },
+  )
+
+  if from == to or to == 0.0 or not is_narrow(low, high, tolerance) { return }
+
+  jump = each(low, guess.clamp(low, high.nextafter(low)), high.nextafter(low))
+  search = Search { from, to, tolerance, guess, step: F64.from_bits(1) }
+  run = search.run(x => if x <= jump { -1.0 } else { 1.0 }, 0.0)
+  (below, above) = run.ends()
+  expect below <= jump < above and run.tried.size <= 6
+}
