@@ -239,21 +239,13 @@ proof fn inner_limit_is_no_more(from: F64, to: F64, a: F64, b: F64, tolerance: T
   if not is_narrow(a, b, tolerance) and not is_narrow(from, to, tolerance) {
     prove first <= inner_first <= inner_last <= last by {
       points_are_ordered(grid, first, inner_first + 1)
-      points_are_ordered(grid, inner_first + 1, first)
       points_are_ordered(grid, last, inner_last - 1)
-      points_are_ordered(grid, inner_last - 1, last)
       points_are_ordered(grid, inner_last, inner_first)
     }
 
     prove most_steps(inner_first, inner_last) <= most_steps(first, last)
     prove float_evaluation_limit(from, to, tolerance) == 2 + most_steps(first, last) by {
       unfold float_evaluation_limit
-      cases from <= to
-    }
-
-    prove float_evaluation_limit(a, b, tolerance) == 2 + most_steps(inner_first, inner_last) by {
-      unfold float_evaluation_limit
-      cases a <= b
     }
   }
 }
