@@ -1,8 +1,7 @@
 # Notes
 
 ## Open questions about the spec
-- **Does "never called twice at one place" cover the ordinary searches?** We take it that it doesn't, since they keep their costs. Given equal endpoints that miss the target, they evaluate that place twice.
-- **Are 0.0 and -0.0 one place?** We take it that they are, so a guess or a point that equals an endpoint is evaluated as that endpoint, with its sign. The exception is a search from one zero to the other, which may evaluate both, since a function such as `1 / x` straddles the target there.
+- **What if the search leaves no evaluation for the best point's new point?** The ticket evaluates one for any bracket, but that would overspend the budget (rule 3), and setting one aside would change the answer (rule 9). So the best point is then the nearer end. That's so for every answer that ran out of budget, and for one that finished on the budget's last evaluation.
 
 ## Rules that must always hold
 1. An answer never lies: the function really equals the target at an exact hit, and its values at a bracket's ends really straddle the target, even when the budget ran out. Only an integer search that ran out may have an end on the target: it has met a hit, and doesn't yet know whether that's the first one.
@@ -12,6 +11,8 @@
 5. For a monotone function and enough budget, the integer search finds the boundary that a linear scan from `from` toward `to` finds, anywhere in the integer range. So of several hits, it gives the one nearest `from`. The search from a guess gives the same answer, whatever the guess and step.
 6. The ordinary float search never costs more than twice plain bisection's worst case, plus four evaluations, whatever my function does. The limit of a search from a guess is at most three times the ordinary search's.
 7. Bad endpoints, guesses and steps, and NaNs, are reported as errors, and a search with nothing wrong in it is never refused.
+8. A best point is the exact hit, or lies in the answer's bracket, ends included. Its value is my function's own, and is no further from the target than either end's.
+9. The answer that comes with a best point is the one that I'd get without asking for it.
 
 ## Other rules that a user would notice
 - A budget below 3 is refused wherever there's narrowing to do, since two evaluations only look at the endpoints. An ordinary search gives back endpoints that are already neighbors, or within the tolerance, as they are.
@@ -21,16 +22,22 @@
 - The function's values and the target may be infinite.
 - A tolerance has to be finite and at least 0. A relative one above 1 is refused, since it's most likely a percentage.
 - A bracket's width is compared with the tolerance in ordinary float arithmetic, rounding included.
-- Equal endpoints are allowed, and give an exact hit or a same-side error.
+- Equal endpoints are allowed, and give an exact hit or a same-side error. If they miss the target, an ordinary search evaluates that place twice.
 - A float search stops at the first exact hit that it meets, which may be anywhere in a flat run.
 - While it narrows, a float search only tries points that are spaced about as widely as the tolerance. So with a coarse tolerance, even a straight line usually gives a bracket and not an exact hit.
 - A smaller budget doesn't change which points are tried. It only stops the search sooner.
 
 ### From a guess
 - It evaluates the guess, then one step toward `to`, one step toward `from`, then twice as far on each side, and so on. A point that would pass an endpoint is that endpoint, and finishes that side. A point that rounds to one already tried is skipped.
+- 0.0 and -0.0 are one place, so a guess or a point that equals an endpoint is evaluated as that endpoint, with its sign. Only a search from one zero to the other may evaluate both, since a function such as `1 / x` straddles the target there.
 - At the first point on the other side of the target, it narrows between that point and the one before it on that side, just as an ordinary search between the two would.
 - After an integer hit at the guess or on the `from` side, it widens only toward `from`, until it leaves the hits or reaches `from`. After a hit on the `to` side, it narrows.
 - If it reaches both endpoints with every value on one side, it gives the same-side error, even on the budget's last evaluation.
 - A budget that runs out while it's still widening, even through a run of integer hits, is an error that gives the lowest and highest points tried.
 - A float step that's finer than the tolerance is lengthened to the absolute tolerance, or to half of the relative one at the guess, if either is longer.
 - Float widening gets what the limit leaves once the ordinary search's worst narrowing is set aside. If doubling can't reach both endpoints in that many evaluations, it doubles for half of them, and spreads the rest over the doublings that remain.
+
+### With a best point
+- An ordinary search's limit is one more than without it. A search from a guess keeps its limit, which is already three times the ordinary one, and pays for the new point out of that.
+- A new point that rounds to an end of the bracket isn't evaluated again.
+- Distances from the target are compared exactly, so two that only round or overflow to the same float aren't a tie.
