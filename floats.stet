@@ -10,6 +10,9 @@ import ./internals/grid { Grid, cell_is_narrow, narrow_spans_few_cells, points_a
 // whichever is more. Neighboring floats always pass, so `Tolerance {}` asks for full precision.
 pub data Tolerance { absolute: F64 = 0.0, relative: F64 = 0.0 }
 
+// An answer, and how many evaluations it took.
+data Counted { answer: Answer<F64, F64>, used: Int }
+
 // Returns the most calls that `find_float` can make to its function, which is never more than 130.
 pub fn float_evaluation_limit(from: F64, to: F64, tolerance: Tolerance) -> Int fails Problem {
   claim succeeds == (from.is_finite() and to.is_finite() and is_allowed(tolerance))
@@ -103,17 +106,31 @@ pub fn find_float<E>(
 
   claim terminates
 
+  counted_search(f, target, from, to, tolerance, budget).answer
+}
+
+fn counted_search<E>(
+  f: fn(F64) -> F64 fails E,
+  target: F64,
+  from: F64,
+  to: F64,
+  tolerance: Tolerance,
+  budget: Int,
+) -> Counted fails Problem | E {
+  claim if succeeds { result.used == evaluate_float.calls.size }
+
   limit = float_evaluation_limit(from, to, tolerance)
   if target.is_nan() { fail Problem.nan_target }
   check_budget(budget, limit)
 
   start = evaluate_float(f, from)
-  if start.value == target { return :exact(from) }
+  if start.value == target { return Counted { answer: :exact(from), used: 1 } }
   end = evaluate_float(f, to)
-  if end.value == target { return :exact(to) }
+  if end.value == target { return Counted { answer: :exact(to), used: 2 } }
   check_sides(start, end, target)
 
-  narrow_float(f, target, start, end, tolerance, budget - 2)
+  narrowing = narrow_float(f, target, start, end, tolerance, budget - 2)
+  Counted { ..narrowing, used: 2 + narrowing.used }
 }
 
 // Closes in between two points that have been evaluated, and whose values straddle the target, with
@@ -125,32 +142,33 @@ fn narrow_float<E>(
   end: Point<F64, F64>,
   tolerance: Tolerance,
   spare: Int,
-) -> Answer<F64, F64> fails Problem | E {
+) -> Counted fails Problem | E {
   proved require start.value == f(start.x) and end.value == f(end.x)
   proved require start.value < target < end.value or start.value > target > end.value
   proved require start.x.is_finite(), end.x.is_finite(), tolerance.is_valid(), spare >= 0
 
   claim if succeeds {
-    is_true_of(result, f, target) and is_within(result, start.x, end.x)
+    is_true_of(result.answer, f, target) and is_within(result.answer, start.x, end.x)
   }
 
   claim if succeeds and not is_narrow(start.x, end.x, tolerance) {
-    is_smaller(result, start.x, end.x) or (spare == 0 and result is :out_of_budget(_))
+    is_smaller(result.answer, start.x, end.x) or (spare == 0 and result.answer is :out_of_budget(_))
   }
 
-  claim if succeeds and result is :narrowed(Bracket { below, above }) {
+  claim if succeeds and result.answer is :narrowed(Bracket { below, above }) {
     is_narrow(below.x, above.x, tolerance)
   }
 
   // The values alone don't show this, since a function can tell 0.0 from -0.0.
-  claim if succeeds and result is :narrowed(bracket) | :out_of_budget(bracket) {
+  claim if succeeds and result.answer is :narrowed(bracket) | :out_of_budget(bracket) {
     bracket.below.x != bracket.above.x or start.x == end.x
   }
 
-  claim if succeeds and result is :out_of_budget(_) {
+  claim if succeeds and result.answer is :out_of_budget(_) {
     evaluate_float.calls.size == spare < float_evaluation_limit(start.x, end.x, tolerance) - 2
   }
 
+  claim if succeeds { result.used == evaluate_float.calls.size }
   claim evaluate_float.calls.size <= spare
   claim evaluate_float.calls.size <= float_evaluation_limit(start.x, end.x, tolerance) - 2
   claim before evaluate_float(_, x) {
@@ -216,7 +234,9 @@ fn narrow_float<E>(
       rounding_broke_order(low.x, high.x, tolerance)
     }
 
-    if used == spare { return :out_of_budget(bracket_of(low, high)) }
+    if used == spare {
+      return Counted { answer: :out_of_budget(bracket_of(low, high)), used }
+    }
 
     // Bisection is forced whenever it would take all the evaluations that are left.
     index = if used + halvings(distance(first, last)) >= most {
@@ -235,7 +255,7 @@ fn narrow_float<E>(
 
     probe = evaluate_float(f, x)
     used += 1
-    if probe.value == target { return :exact(x) }
+    if probe.value == target { return Counted { answer: :exact(x), used } }
 
     brent.record(sample_of(probe, target))
     if is_same_side(probe.value, low.value, target) {
@@ -247,7 +267,7 @@ fn narrow_float<E>(
     }
   }
 
-  :narrowed(bracket_of(low, high))
+  Counted { answer: :narrowed(bracket_of(low, high)), used }
 }
 
 // The claims count this helper's calls, so the search has to call `f` through it.

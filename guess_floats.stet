@@ -101,6 +101,21 @@ pub fn find_float_from_guess<E>(
 
   claim terminates
 
+  counted_search_from_guess(f, target, from, to, tolerance, guess, step, budget).answer
+}
+
+fn counted_search_from_guess<E>(
+  f: fn(F64) -> F64 fails E,
+  target: F64,
+  from: F64,
+  to: F64,
+  tolerance: Tolerance,
+  guess: F64,
+  step: F64,
+  budget: Int,
+) -> Counted fails Problem | E {
+  claim if succeeds { result.used == evaluate_float.calls.size }
+
   ordinary_limit = float_evaluation_limit(from, to, tolerance)
   if target.is_nan() { fail Problem.nan_target }
   if not (from <= guess <= to or to <= guess <= from) { fail Problem.bad_guess }
@@ -112,7 +127,7 @@ pub fn find_float_from_guess<E>(
 
   // A zero takes the sign of an endpoint that it equals, so that one evaluation does for both.
   start = evaluate_float(f, if guess == from { from } else if guess == to { to } else { guess })
-  if start.value == target { return :exact(start.x) }
+  if start.value == target { return Counted { answer: :exact(start.x), used: 1 } }
 
   // These are the outermost points so far.
   var from_side = start, to_side = start, used = 1
@@ -176,7 +191,7 @@ pub fn find_float_from_guess<E>(
 
     probe = evaluate_float(f, x)
     used += 1
-    if probe.value == target { return :exact(x) }
+    if probe.value == target { return Counted { answer: :exact(x), used } }
     if not is_same_side(probe.value, last.value, target) {
       (near, far) = if is_toward_to { (last, probe) } else { (probe, last) }
       proof inner_limit_is_no_more(from, to, near.x, far.x, tolerance)
@@ -184,7 +199,8 @@ pub fn find_float_from_guess<E>(
         rounding_widened_part(from, to, near.x, far.x, tolerance)
       }
 
-      answer = narrow_float(f, target, near, far, tolerance, budget - used)
+      narrowing = narrow_float(f, target, near, far, tolerance, budget - used)
+      answer = narrowing.answer
 
       // A bracket that's as wide as the endpoints has only cost two evaluations, so it's narrowed.
       prove if not is_narrow(from, to, tolerance) { is_smaller(answer, from, to) } by {
@@ -198,7 +214,7 @@ pub fn find_float_from_guess<E>(
         }
       }
 
-      return answer
+      return Counted { answer, used: used + narrowing.used }
     }
 
     if is_toward_to { to_side = probe } else { from_side = probe }
