@@ -3,7 +3,7 @@
 
 pub module
 
-part bisection, floats, guess_floats, guess_ints, terms
+part best, bisection, floats, guess_floats, guess_ints, terms
 
 // The default budget, which leaves only the search's own evaluation limit.
 pub const unlimited: Int = Int.max_value()

@@ -10,8 +10,19 @@ import ./internals/grid { Grid, cell_is_narrow, narrow_spans_few_cells, points_a
 // whichever is more. Neighboring floats always pass, so `Tolerance {}` asks for full precision.
 pub data Tolerance { absolute: F64 = 0.0, relative: F64 = 0.0 }
 
-// An answer, and how many evaluations it took.
-data Counted { answer: Answer<F64, F64>, used: Int }
+// How a search ended, and how many evaluations it took.
+data Counted { ending: Ending, used: Int }
+
+// Unlike an Answer, this keeps a hit's value, which may be -0.0 where the target is 0.0.
+type Ending = hit(Point<F64, F64>) | narrowed(Bracket<F64, F64>) | out_of_budget(Bracket<F64, F64>)
+
+fn Counted.answer(self) -> Answer<F64, F64> {
+  match @ending {
+    :hit(point) => :exact(point.x)
+    :narrowed(bracket) => :narrowed(bracket)
+    :out_of_budget(bracket) => :out_of_budget(bracket)
+  }
+}
 
 // Returns the most calls that `find_float` can make to its function, which is never more than 130.
 pub fn float_evaluation_limit(from: F64, to: F64, tolerance: Tolerance) -> Int fails Problem {
@@ -106,7 +117,7 @@ pub fn find_float<E>(
 
   claim terminates
 
-  counted_search(f, target, from, to, tolerance, budget).answer
+  counted_search(f, target, from, to, tolerance, budget).answer()
 }
 
 fn counted_search<E>(
@@ -124,9 +135,9 @@ fn counted_search<E>(
   check_budget(budget, limit)
 
   start = evaluate_float(f, from)
-  if start.value == target { return Counted { answer: :exact(from), used: 1 } }
+  if start.value == target { return Counted { ending: :hit(start), used: 1 } }
   end = evaluate_float(f, to)
-  if end.value == target { return Counted { answer: :exact(to), used: 2 } }
+  if end.value == target { return Counted { ending: :hit(end), used: 2 } }
   check_sides(start, end, target)
 
   narrowing = narrow_float(f, target, start, end, tolerance, budget - 2)
@@ -148,23 +159,25 @@ fn narrow_float<E>(
   proved require start.x.is_finite(), end.x.is_finite(), tolerance.is_valid(), spare >= 0
 
   claim if succeeds {
-    is_true_of(result.answer, f, target) and is_within(result.answer, start.x, end.x)
+    is_true_of(result.answer(), f, target) and is_within(result.answer(), start.x, end.x)
   }
 
+  claim if succeeds and result.ending is :hit(point) { identical(point.value, f(point.x)) }
   claim if succeeds and not is_narrow(start.x, end.x, tolerance) {
-    is_smaller(result.answer, start.x, end.x) or (spare == 0 and result.answer is :out_of_budget(_))
+    is_smaller(result.answer(), start.x, end.x)
+      or (spare == 0 and result.answer() is :out_of_budget(_))
   }
 
-  claim if succeeds and result.answer is :narrowed(Bracket { below, above }) {
+  claim if succeeds and result.answer() is :narrowed(Bracket { below, above }) {
     is_narrow(below.x, above.x, tolerance)
   }
 
   // The values alone don't show this, since a function can tell 0.0 from -0.0.
-  claim if succeeds and result.answer is :narrowed(bracket) | :out_of_budget(bracket) {
+  claim if succeeds and result.answer() is :narrowed(bracket) | :out_of_budget(bracket) {
     bracket.below.x != bracket.above.x or start.x == end.x
   }
 
-  claim if succeeds and result.answer is :out_of_budget(_) {
+  claim if succeeds and result.answer() is :out_of_budget(_) {
     evaluate_float.calls.size == spare < float_evaluation_limit(start.x, end.x, tolerance) - 2
   }
 
@@ -235,7 +248,7 @@ fn narrow_float<E>(
     }
 
     if used == spare {
-      return Counted { answer: :out_of_budget(bracket_of(low, high)), used }
+      return Counted { ending: :out_of_budget(bracket_of(low, high)), used }
     }
 
     // Bisection is forced whenever it would take all the evaluations that are left.
@@ -255,7 +268,7 @@ fn narrow_float<E>(
 
     probe = evaluate_float(f, x)
     used += 1
-    if probe.value == target { return Counted { answer: :exact(x), used } }
+    if probe.value == target { return Counted { ending: :hit(probe), used } }
 
     brent.record(sample_of(probe, target))
     if is_same_side(probe.value, low.value, target) {
@@ -267,7 +280,7 @@ fn narrow_float<E>(
     }
   }
 
-  Counted { answer: :narrowed(bracket_of(low, high)), used }
+  Counted { ending: :narrowed(bracket_of(low, high)), used }
 }
 
 // The claims count this helper's calls, so the search has to call `f` through it.

@@ -101,7 +101,7 @@ pub fn find_float_from_guess<E>(
 
   claim terminates
 
-  counted_search_from_guess(f, target, from, to, tolerance, guess, step, budget).answer
+  counted_search_from_guess(f, target, from, to, tolerance, guess, step, budget).answer()
 }
 
 fn counted_search_from_guess<E>(
@@ -127,7 +127,7 @@ fn counted_search_from_guess<E>(
 
   // A zero takes the sign of an endpoint that it equals, so that one evaluation does for both.
   start = evaluate_float(f, if guess == from { from } else if guess == to { to } else { guess })
-  if start.value == target { return Counted { answer: :exact(start.x), used: 1 } }
+  if start.value == target { return Counted { ending: :hit(start), used: 1 } }
 
   // These are the outermost points so far.
   var from_side = start, to_side = start, used = 1
@@ -191,7 +191,7 @@ fn counted_search_from_guess<E>(
 
     probe = evaluate_float(f, x)
     used += 1
-    if probe.value == target { return Counted { answer: :exact(x), used } }
+    if probe.value == target { return Counted { ending: :hit(probe), used } }
     if not is_same_side(probe.value, last.value, target) {
       (near, far) = if is_toward_to { (last, probe) } else { (probe, last) }
       proof inner_limit_is_no_more(from, to, near.x, far.x, tolerance)
@@ -200,7 +200,7 @@ fn counted_search_from_guess<E>(
       }
 
       narrowing = narrow_float(f, target, near, far, tolerance, budget - used)
-      answer = narrowing.answer
+      spec answer = narrowing.answer()
 
       // A bracket that's as wide as the endpoints has only cost two evaluations, so it's narrowed.
       prove if not is_narrow(from, to, tolerance) { is_smaller(answer, from, to) } by {
@@ -214,7 +214,7 @@ fn counted_search_from_guess<E>(
         }
       }
 
-      return Counted { answer, used: used + narrowing.used }
+      return Counted { ..narrowing, used: used + narrowing.used }
     }
 
     if is_toward_to { to_side = probe } else { from_side = probe }

@@ -1,6 +1,6 @@
 // Compares the float search's evaluations with those of two plain methods, which share no code
 // with it.
-import crossing { Tolerance, find_float, float_evaluation_limit }
+import crossing { Tolerance, find_float, find_float_best, float_evaluation_limit }
 import random
 import ./helpers { is_narrow, wild, wild_tolerance }
 
@@ -171,6 +171,29 @@ test "the limit is at most twice plain bisection's worst case, plus four" (seed:
   worst =
     [from, (0.0).clamp(from, to), to].map(jump => calls_of_bisection(jump, from, to, tolerance))
   expect worst.any(calls => float_evaluation_limit(from, to, tolerance) <= 2 * calls + 4)
+}
+
+// The limit only reaches that bound if the tolerance is almost four of the grid's cells wide. Then
+// the search never needs its last step, from two cells to one, which leaves room for the new point.
+test "a best point stays within that bound too, even where the limit is already on it" {
+  cell = (1.0).ldexp(-30)
+  cells = 1 << each(3..=10)
+  to = 2.0 - 0.75 * cell
+  from = to - (F64(cells) - 0.5) * cell
+  tolerance = Tolerance { relative: (2.0 * cell).nextafter(0.0) }
+  bound = 2 * calls_of_bisection(from, from, to, tolerance) + 4
+  expect float_evaluation_limit(from, to, tolerance) == bound
+
+  for index in 0..cells {
+    root = from + (F64(index) + 0.1) * cell
+    var calls = 0
+    _ = find_float_best(x => {
+      calls += 1
+      (x - root).powi(9)
+    }, 0.0, from, to, tolerance)
+
+    expect calls <= bound
+  }
 }
 
 test "the limit follows the tolerance, up to 130" {

@@ -1,0 +1,54 @@
+// One best point, to go with a float search's answer.
+
+part of crossing
+
+import ./internals/line { is_nearer, line_crossing }
+
+// `best` is the exact hit, or a point of the bracket whose value is no further from the target than
+// either end's.
+pub data Estimate { answer: Answer<F64, F64>, best: Point<F64, F64> }
+
+// Returns the most calls that `find_float_best` can make to its function, which is never more than
+// 131.
+pub fn float_best_evaluation_limit(from: F64, to: F64, tolerance: Tolerance) -> Int fails Problem {
+  float_evaluation_limit(from, to, tolerance) + 1
+}
+
+// Gives `find_float`'s answer, and a best point with it. If the answer is a bracket and the budget
+// isn't spent, it calls `f` once more, where the line between the ends meets the target.
+pub fn find_float_best<E>(
+  f: fn(F64) -> F64 fails E,
+  target: F64,
+  from: F64,
+  to: F64,
+  tolerance: Tolerance,
+  budget: Int = unlimited,
+) -> Estimate fails Problem | E {
+  search = counted_search(f, target, from, to, tolerance, budget)
+  Estimate { answer: search.answer(), best: best_point(f, target, search, budget) }
+}
+
+// `most` is how many evaluations are allowed in all. If the search took them, an end has to do,
+// since holding one back could have changed its answer.
+fn best_point<E>(
+  f: fn(F64) -> F64 fails E,
+  target: F64,
+  search: Counted,
+  most: Int,
+) -> Point<F64, F64> fails Problem | E {
+  Bracket { below, above } = match search.ending {
+    :hit(point) => return point
+    :narrowed(bracket) | :out_of_budget(bracket) => bracket
+  }
+
+  end = if is_nearer(above.value, below.value, target) { above } else { below }
+  has_line = below.value.is_finite() and above.value.is_finite()
+  if not has_line or search.used >= most { return end }
+
+  // The crossing may round to an end, which has been evaluated already.
+  x = line_crossing(below, above, target)
+  if not (below.x < x < above.x or above.x < x < below.x) { return end }
+
+  probe = evaluate_float(f, x)
+  if is_nearer(probe.value, end.value, target) { probe } else { end }
+}
