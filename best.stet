@@ -28,6 +28,23 @@ pub fn find_float_best<E>(
   Estimate { answer: search.answer(), best: best_point(f, target, search, budget) }
 }
 
+// Gives `find_float_from_guess`'s answer, and a best point with it, as `find_float_best` does.
+// `float_guess_evaluation_limit` covers the extra call too.
+pub fn find_float_best_from_guess<E>(
+  f: fn(F64) -> F64 fails E,
+  target: F64,
+  from: F64,
+  to: F64,
+  tolerance: Tolerance,
+  guess: F64,
+  step: F64,
+  budget: Int = unlimited,
+) -> Estimate fails Problem | E {
+  search = counted_search_from_guess(f, target, from, to, tolerance, guess, step, budget)
+  most = min(budget, float_guess_evaluation_limit(from, to, tolerance))
+  Estimate { answer: search.answer(), best: best_point(f, target, search, most) }
+}
+
 // `most` is how many evaluations are allowed in all. If the search took them, an end has to do,
 // since holding one back could have changed its answer.
 fn best_point<E>(
