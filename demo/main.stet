@@ -11,7 +11,7 @@ fn monthly_payment(principal: F64, yearly_rate: F64, months: Int) -> F64 {
 }
 
 fn describe_rate(payment: F64, budget: Int) -> Text {
-  answer = crossing.find_float(
+  estimate = crossing.find_float_best(
     rate => monthly_payment(250_000.0, rate, 360),
     target: payment,
     from: 0.0,
@@ -22,9 +22,8 @@ fn describe_rate(payment: F64, budget: Int) -> Text {
     return "too little to repay the loan"
   }
 
-  match answer {
-    :exact(rate) => percent(rate)
-    :narrowed(bracket) => percent(bracket.below.x)
+  match estimate.answer {
+    :exact(_) | :narrowed(_) => percent(estimate.best.x)
     :out_of_budget(bracket) => "between {percent(bracket.low())} and {percent(bracket.high())}"
   }
 }
@@ -52,7 +51,7 @@ fn largest_font(text: Str, box_width: Int) -> Int? {
 }
 
 fn main() {
-  limit = crossing.float_evaluation_limit(0.0, 1.0, Tolerance { absolute: 1e-9 })
+  limit = crossing.float_best_evaluation_limit(0.0, 1.0, Tolerance { absolute: 1e-9 })
   Console.print("The rate on $250,000 over 30 years, in at most {limit} evaluations:")
   Console.print("  $1,500 a month: {describe_rate(1500.0, limit)}")
   Console.print("  the same, in only 4 evaluations: {describe_rate(1500.0, 4)}")

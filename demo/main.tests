@@ -5,7 +5,7 @@ test "the demo finds the loan's rate and the largest fonts" {
   code = with Console = edit stdout { main() }
   expect code == 0
   expect stdout.out.utf8_lossy().lines() == [
-    "The rate on $250,000 over 30 years, in at most 62 evaluations:",
+    "The rate on $250,000 over 30 years, in at most 63 evaluations:",
     "  $1,500 a month: 6.0070%",
     "  the same, in only 4 evaluations: between 4.0000% and 6.4178%",
     "  $500 a month: too little to repay the loan",
