@@ -120,7 +120,8 @@ pub fn find_float<E>(
   counted_search(f, target, from, to, tolerance, budget).answer()
 }
 
-fn counted_search<E>(
+// Without `inline`, the count slows down a search that doesn't need it.
+inline fn counted_search<E>(
   f: fn(F64) -> F64 fails E,
   target: F64,
   from: F64,

@@ -104,7 +104,8 @@ pub fn find_float_from_guess<E>(
   counted_search_from_guess(f, target, from, to, tolerance, guess, step, budget).answer()
 }
 
-fn counted_search_from_guess<E>(
+// Without `inline`, the count slows down a search that doesn't need it.
+inline fn counted_search_from_guess<E>(
   f: fn(F64) -> F64 fails E,
   target: F64,
   from: F64,
