@@ -11,6 +11,9 @@ pub data Estimate { answer: Answer<F64, F64>, best: Point<F64, F64> }
 // Returns the most calls that `find_float_best` can make to its function, which is never more than
 // 131.
 pub fn float_best_evaluation_limit(from: F64, to: F64, tolerance: Tolerance) -> Int fails Problem {
+  claim succeeds == (from.is_finite() and to.is_finite() and is_allowed(tolerance))
+  claim if succeeds { result <= 131 }
+
   float_evaluation_limit(from, to, tolerance) + 1
 }
 
@@ -24,6 +27,29 @@ pub fn find_float_best<E>(
   tolerance: Tolerance,
   budget: Int = unlimited,
 ) -> Estimate fails Problem | E {
+  claim if succeeds {
+    identical(result.answer, find_float(f, target, from, to, tolerance, budget))
+  }
+
+  claim if succeeds { is_best_of(result.best, result.answer, f, target) }
+
+  claim evaluate_float.calls.size <= max(budget, 0)
+  claim if float_best_evaluation_limit(from, to, tolerance) returns limit {
+    evaluate_float.calls.size <= limit
+  }
+
+  claim before evaluate_float(_, x) { is_between(x, from, to) }
+
+  // The first NaN ends the search, and is reported.
+  claim before evaluate_float(_, _) { evaluate_float never failed }
+  claim every evaluate_float(_, x) failed _ {
+    if f(x) returns value {
+      value.is_nan() and fails :nan_at_float(at) and identical(at, x)
+    }
+  }
+
+  claim terminates
+
   search = counted_search(f, target, from, to, tolerance, budget)
   Estimate { answer: search.answer(), best: best_point(f, target, search, budget) }
 }
@@ -40,6 +66,37 @@ pub fn find_float_best_from_guess<E>(
   step: F64,
   budget: Int = unlimited,
 ) -> Estimate fails Problem | E {
+  claim if succeeds {
+    identical(
+      result.answer,
+      find_float_from_guess(f, target, from, to, tolerance, guess, step, budget),
+    )
+  }
+
+  claim if succeeds { is_best_of(result.best, result.answer, f, target) }
+
+  claim evaluate_float.calls.size <= max(budget, 0)
+  claim if float_guess_evaluation_limit(from, to, tolerance) returns limit {
+    evaluate_float.calls.size <= limit
+  }
+
+  claim before evaluate_float(_, x) { is_between(x, from, to) }
+  claim before evaluate_float(_, x) {
+    every evaluate_float(_, earlier) returned _ {
+      earlier != x or (from == to and not identical(earlier, x))
+    }
+  }
+
+  // The first NaN ends the search, and is reported.
+  claim before evaluate_float(_, _) { evaluate_float never failed }
+  claim every evaluate_float(_, x) failed _ {
+    if f(x) returns value {
+      value.is_nan() and fails :nan_at_float(at) and identical(at, x)
+    }
+  }
+
+  claim terminates
+
   search = counted_search_from_guess(f, target, from, to, tolerance, guess, step, budget)
   most = min(budget, float_guess_evaluation_limit(from, to, tolerance))
   Estimate { answer: search.answer(), best: best_point(f, target, search, most) }
@@ -53,6 +110,12 @@ fn best_point<E>(
   search: Counted,
   most: Int,
 ) -> Point<F64, F64> fails Problem | E {
+  proved require is_true_of(search.answer(), f, target)
+  proved require is_within(search.answer(), F64.min_value(), F64.max_value())
+  proved require if search.ending is :hit(point) { identical(point.value, f(point.x)) }
+
+  claim if succeeds { is_best_of(result, search.answer(), f, target) }
+
   Bracket { below, above } = match search.ending {
     :hit(point) => return point
     :narrowed(bracket) | :out_of_budget(bracket) => bracket

@@ -189,6 +189,11 @@ fn narrow_float<E>(
     is_inside(x, start.x, end.x) and every evaluate_float(_, earlier) returned _ { earlier != x }
   }
 
+  // Nothing inside the final bracket has been tried.
+  claim if succeeds and result.ending is :narrowed(bracket) | :out_of_budget(bracket) {
+    every evaluate_float(_, x) returned _ { not is_inside(x, bracket.below.x, bracket.above.x) }
+  }
+
   claim if fails Problem(problem) {
     problem is :nan_at_float(x) and is_inside(x, start.x, end.x) and f(x).is_nan()
   }

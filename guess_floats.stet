@@ -116,6 +116,9 @@ inline fn counted_search_from_guess<E>(
   budget: Int,
 ) -> Counted fails Problem | E {
   claim if succeeds { result.used == evaluate_float.calls.size }
+  claim if succeeds and result.ending is :narrowed(bracket) | :out_of_budget(bracket) {
+    every evaluate_float(_, x) returned _ { not is_inside(x, bracket.below.x, bracket.above.x) }
+  }
 
   ordinary_limit = float_evaluation_limit(from, to, tolerance)
   if target.is_nan() { fail Problem.nan_target }

@@ -3,7 +3,7 @@
 import ./crossing {
   Answer, Bracket, Tolerance, find_float, find_float_from_guess, find_int, find_int_from_guess,
   int_guess_evaluation_limit, is_between, is_narrow, rounding_broke_order, rounding_widened_part,
-  float_guess_evaluation_limit,
+  float_guess_evaluation_limit, Estimate, find_float_best, find_float_best_from_guess,
 }
 
 pub fn search_ints_by_ints(f: fn(Int) -> Int, target: Int, from: Int, to: Int, budget: Int?) {
@@ -165,4 +165,42 @@ pub fn guess_floats(
   claim never panics except [rounding_broke_order, rounding_widened_part]
 
   find_float_from_guess(f, target, from, to, tolerance, guess, step, budget)
+}
+
+// With a function that's never NaN, asking for a best point doesn't change which searches succeed.
+pub fn search_floats_for_best(
+  f: fn(F64) -> F64,
+  target: F64,
+  from: F64,
+  to: F64,
+  tolerance: Tolerance,
+  budget: Int,
+) -> Estimate {
+  claim if every x: F64 { not f(x).is_nan() } {
+    succeeds == (find_float(f, target, from, to, tolerance, budget) returns _)
+  }
+
+  claim never panics except [rounding_broke_order]
+
+  find_float_best(f, target, from, to, tolerance, budget)
+}
+
+pub fn guess_floats_for_best(
+  f: fn(F64) -> F64,
+  target: F64,
+  from: F64,
+  to: F64,
+  tolerance: Tolerance,
+  guess: F64,
+  step: F64,
+  budget: Int,
+) -> Estimate {
+  claim if every x: F64 { not f(x).is_nan() } {
+    succeeds
+      == (find_float_from_guess(f, target, from, to, tolerance, guess, step, budget) returns _)
+  }
+
+  claim never panics except [rounding_broke_order, rounding_widened_part]
+
+  find_float_best_from_guess(f, target, from, to, tolerance, guess, step, budget)
 }

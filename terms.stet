@@ -52,6 +52,25 @@ pub spec fn is_smaller<X: Ordered, Y>(answer: Answer<X, Y>, from: X, to: X) -> B
   }
 }
 
+// The point holds the function's own value. It's the hit, or it's in the bracket and no further
+// from the target than either end.
+pub spec fn is_best_of<E>(
+  best: Point<F64, F64>,
+  answer: Answer<F64, F64>,
+  f: fn(F64) -> F64 fails E,
+  target: F64,
+) -> Bool fails E {
+  miss = (best.value - target).abs()
+  best.value == f(best.x) and match answer {
+    :exact(x) => identical(best, Point { x, value: f(x) })
+    :narrowed(Bracket { below, above }) | :out_of_budget(Bracket { below, above }) => {
+      is_between(best.x, below.x, above.x)
+        and miss <= (below.value - target).abs()
+        and miss <= (above.value - target).abs()
+    }
+  }
+}
+
 pub spec fn is_between<X: Ordered>(x: X, a: X, b: X) -> Bool { a <= x <= b or b <= x <= a }
 
 pub spec fn is_inside<X: Ordered>(x: X, a: X, b: X) -> Bool { a < x < b or b < x < a }

@@ -27,6 +27,9 @@ fn split_difference(a: F64, b: F64) -> (F64, Int) {
 
 // Returns whether `a` is strictly nearer to a finite target than `b` is, in exact arithmetic.
 pub fn is_nearer(a: F64, b: F64, target: F64) -> Bool {
+  claim if result { (a - target).abs() <= (b - target).abs() }
+  claim if (a - target).abs() < (b - target).abs() { result }
+
   (a_error, b_error) = (a - target, b - target)
   if a_error.abs() != b_error.abs() { return a_error.abs() < b_error.abs() }
 
