@@ -264,8 +264,5 @@ proof fn inner_limit_is_no_more(from: F64, to: F64, a: F64, b: F64, tolerance: T
     }
 
     prove most_steps(inner_first, inner_last) <= most_steps(first, last)
-    prove float_evaluation_limit(from, to, tolerance) == 2 + most_steps(first, last) by {
-      unfold float_evaluation_limit
-    }
   }
 }
