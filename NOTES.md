@@ -1,13 +1,13 @@
 # Notes
 
 ## Open questions about the spec
-- **What if the search leaves no evaluation for the best point's new point?** The ticket evaluates one for any bracket, but that would overspend the budget (rule 3), and setting one aside would change the answer (rule 9). So the best point is then the nearer end. That's so for every answer that ran out of budget, and for one that finished on the budget's last evaluation.
+None.
 
 ## Rules that must always hold
 1. An answer never lies: the function really equals the target at an exact hit, and its values at a bracket's ends really straddle the target, even when the budget ran out. Only an integer search that ran out may have an end on the target: it has met a hit, and doesn't yet know whether that's the first one.
 2. A bracket is inside my endpoints, and smaller unless they were already narrow enough. My function is never called outside my endpoints.
 3. My function is never called more often than the limit that I was told beforehand, or than my budget. A search from a guess never calls it twice at one place.
-4. If my budget covers that limit, the search finishes: integers end as neighbors, and floats within my tolerance. It finds a crossing whenever the endpoints straddle the target, unless my function fails or gives a NaN.
+4. If my budget covers that limit, the search finishes: integers end as neighbors, and floats within my tolerance or as neighbors, even if those are further apart than my tolerance. It finds a crossing whenever the endpoints straddle the target, unless my function fails or gives a NaN.
 5. For a monotone function and enough budget, the integer search finds the boundary that a linear scan from `from` toward `to` finds, anywhere in the integer range. So of several hits, it gives the one nearest `from`. The search from a guess gives the same answer, whatever the guess and step.
 6. The ordinary float search never costs more than twice plain bisection's worst case, plus four evaluations, whatever my function does. The limit of a search from a guess is at most three times the ordinary search's.
 7. Bad endpoints, guesses and steps, and NaNs, are reported as errors, and a search with nothing wrong in it is never refused.
@@ -39,5 +39,6 @@
 
 ### With a best point
 - An ordinary search's limit is one more than without it. A search from a guess keeps its limit, which is already three times the ordinary one, and pays for the new point out of that.
+- If the search spends the whole budget, even by finishing on its last evaluation, there's no new point, and the best point is the nearer end.
 - A new point that rounds to an end of the bracket isn't evaluated again.
 - Distances from the target are compared exactly, so two that only round or overflow to the same float aren't a tie.
