@@ -326,3 +326,33 @@ test "endpoints that are already close enough leave nothing to narrow" (seed: u6
   (below, above) = run.ends()
   expect below <= jump < above and run.tried.size <= 6
 }
+
+const coarse = Tolerance { relative: 0.001 }
+
+fn logistic(x: F64) -> F64 { x.exp() / (1.0 + x.exp()) }
+
+// The search narrows to these ends at this cost, by the same points as from -1e12 to 1e12.
+fn expect_across_every_float(
+  f: fn(F64) -> F64,
+  target: F64,
+  guess: F64,
+  ends: (F64, F64),
+  cost: Int,
+) {
+  run = Search { from: -huge, to: huge, tolerance: coarse, guess }.run(f, target)
+  expect run.outcome is :answered(:narrowed(_))
+  expect run.ends() == ends and run.tried.size == cost
+  expect run == Search { from: -1e12, to: 1e12, tolerance: coarse, guess }.run(f, target)
+}
+
+test "endpoints that span every float don't lose a pair of crossings" {
+  expect_across_every_float(x => (x - 1e7) * (x - 1e11), 0.0, 0.0, (9_994_240.0, 10_002_432.0), 52)
+}
+
+test "endpoints that span every float don't lead to where the function overflows" {
+  expect_across_every_float(x => logistic(x / 1e7), 0.9, 0.0, (21_970_944.0, 21_987_328.0), 57)
+}
+
+test "endpoints that span every float don't cost more" {
+  expect_across_every_float(x => x * x * x, 2e26, 10.0, (584_581_120.0, 585_105_408.0), 66)
+}
