@@ -356,3 +356,13 @@ test "endpoints that span every float don't lead to where the function overflows
 test "endpoints that span every float don't cost more" {
   expect_across_every_float(x => x * x * x, 2e26, 10.0, (584_581_120.0, 585_105_408.0), 66)
 }
+
+test "a doubling that there's room for isn't skipped" {
+  (from, to, tolerance) = (-99_999.0, (3.0).ldexp(63), Tolerance { relative: 0.01 })
+  expect float_guess_evaluation_limit(from, to, tolerance) == 120
+
+  run = Search { from, to, tolerance, guess: 1.0, step: 3.0 }.run(x => (x - 2e7) * (x - 3e7), 0.0)
+  expect run.tried.find(12_582_913.0) is some(at) and run.tried[at + 1] == 25_165_825.0
+  expect run.outcome is :answered(:narrowed(_))
+  expect run.ends() == (19_922_944.0, 20_054_016.0) and run.tried.size == 48
+}
