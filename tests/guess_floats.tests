@@ -7,6 +7,7 @@ import ./helpers { is_narrow, wild, wild_tolerance }
 
 const huge = F64.max_value()
 const infinity = F64.infinity()
+const coarse = Tolerance { relative: 0.001 }
 const fine = Tolerance { absolute: 1e-9 }
 const full = Tolerance {}
 
@@ -239,43 +240,89 @@ test "a step that's finer than the tolerance is lengthened" {
   expect search.run(_ => 1.0, 0.0).tried == [8.0, 8.5, 7.5, 9.0, 7.0]
 }
 
-// The model: every point that plain doubling tries, if it never meets the target.
-fn Search.doubled(self) -> List<F64> {
-  var points: List<F64> = [@guess], reach = @step
+// The model: every point that widening tries, if it never meets the target.
+fn Search.widening(self) -> List<F64> {
+  room = 2 * float_evaluation_limit(@from, @to, @tolerance) + 1
+  var points: List<F64> = [@guess], doublings = 0
   while not (points.has(@from) and points.has(@to)) {
     for end in [@to, @from] {
-      x = if @guess < end { min(@guess + reach, end) } else { max(@guess - reach, end) }
-      points.push_unique(x)
+      x = @doubled(doublings, end)
+      if points.has(x) or points.has(end) { continue }
+
+      unreached = [@to, @from].count(endpoint => not points.has(endpoint))
+      points.push(if room - points.size == unreached { end } else { x })
     }
 
-    reach *= 2.0
+    doublings += 1
   }
 
   points
 }
 
-test "it doubles all the way if that leaves room to narrow, and otherwise for half of that room" (
-  seed: u64,
-) {
+// Returns the point that's this many doublings of the step from the guess, stopping at `end`.
+fn Search.doubled(self, doublings: Int, end: F64) -> F64 {
+  least = max(@tolerance.absolute, @tolerance.relative * @guess.abs() / 2.0)
+  step = max(@step, least).copysign(end - @guess)
+  x = if step.ldexp(doublings).is_finite() {
+    @guess + step.ldexp(doublings)
+  } else {
+    2.0 * (@guess / 2.0 + step.ldexp(doublings - 1))
+  }
+
+  x.clamp(min(@guess, end), max(@guess, end))
+}
+
+test "it passes over no doubling, until the endpoints take the last of its room" (seed: u64) {
   var rng = random.new(seed)
   (from, to) = (-rng.float().ldexp(rng.below(300)), rng.float().ldexp(rng.below(300)))
   search = Search {
     from,
     to,
-    tolerance: each(full, fine, Tolerance { relative: 1e-3 }),
+    tolerance: each(full, fine, coarse),
     guess: each(from, 0.0, min(to, 1.0)),
     step: 1.0 + rng.float(),
   }
 
-  if search.step < search.tolerance.relative * search.guess.abs() { return }
+  expect search.run(_ => 1.0, 0.0).tried == search.widening()
+}
 
-  room = 2 * float_evaluation_limit(from, to, search.tolerance) + 2
-  (tried, doubled) = (search.run(_ => 1.0, 0.0).tried, search.doubled())
-  if doubled.size <= room {
-    expect tried == doubled
-  } else {
-    expect tried.size <= room and tried[..room / 2] == doubled[..room / 2]
-    expect tried.all(x => doubled.has(x))
+test "it widens by the same rule at any scale" (seed: u64) {
+  var rng = random.new(seed)
+  search = wild_search(edit rng)
+  expect search.run(_ => 1.0, 0.0).tried == search.widening()
+}
+
+// Random endpoints are seldom on a doubling, or just where the room runs out.
+test "it widens by the same rule wherever an endpoint falls among the doublings" {
+  step = each(1.0, 3.0)
+  (near, far) = (each(1.0, -99_999.0), (step * each(1.0, 1.5)).ldexp(each(0..100)))
+  (from, to) = each((near, far), (far, near))
+  search = Search { from, to, tolerance: Tolerance { relative: 0.01 }, guess: 1.0, step }
+  expect search.run(_ => 1.0, 0.0).tried == search.widening()
+}
+
+// Returns a finite float that's at least as far from `guess` as `end` is, on the same side.
+fn further_out(edit rng: random.Rng, guess: F64, end: F64) -> F64 {
+  (end + wild(edit rng, 1023).copysign(end - guess)).clamp(-huge, huge)
+}
+
+test "endpoints that it didn't evaluate can move further out, and nothing changes" (seed: u64) {
+  var rng = random.new(seed)
+  step = (1.0 + rng.float()).ldexp(rng.below(1800) - 1000)
+  guess = each(0.0, (step * (rng.float() - 0.5)).ldexp(rng.below(60)))
+  span = rng.below(140)
+  reach = each(step, -step).ldexp(span)
+  (from, to) = (guess - reach * (1.0 + rng.float()), guess + reach * (1.0 + rng.float()))
+  jump = guess + (reach * (rng.float() - 0.5)).ldexp(-rng.below(span + 1))
+
+  search = Search { from, to, tolerance: each(full, fine, coarse), guess, step }
+  run = search.run(x => if x <= jump { -1.0 } else { 2.0 }, 0.0)
+  if run.tried.has(from) or run.tried.has(to) { return }
+
+  (outer_from, outer_to) = (further_out(edit rng, guess, from), further_out(edit rng, guess, to))
+  for ends in [(outer_from, to), (from, outer_to), (outer_from, outer_to)] {
+    wider = Search { ..search, from: ends.0, to: ends.1 }
+    expect wider.run(x => if x <= jump { -1.0 } else { 2.0 }, 0.0) == run
   }
 }
 
@@ -326,8 +373,6 @@ test "endpoints that are already close enough leave nothing to narrow" (seed: u6
   (below, above) = run.ends()
   expect below <= jump < above and run.tried.size <= 6
 }
-
-const coarse = Tolerance { relative: 0.001 }
 
 fn logistic(x: F64) -> F64 { x.exp() / (1.0 + x.exp()) }
 

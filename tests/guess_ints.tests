@@ -196,3 +196,14 @@ test "a function with many crossings gets a true answer, and every budget the st
     }
   }
 }
+
+test "endpoints that it didn't evaluate can move further out, and nothing changes" (seed: u64) {
+  var rng = random.new(seed)
+  search = wild_search(edit rng)
+  run = search.run(x => noise(x, seed), 0)
+  if run.tried.has(search.from) or run.tried.has(search.to) { return }
+
+  (from, to) = if search.from < search.to { (lowest, highest) } else { (highest, lowest) }
+  wider = Search { ..search, from: each(search.from, from), to: each(search.to, to) }
+  expect wider.run(x => noise(x, seed), 0) == run
+}
