@@ -13,6 +13,8 @@ None.
 7. Bad endpoints, guesses and steps, and NaNs, are reported as errors, and a search with nothing wrong in it is never refused.
 8. A best point is the exact hit, or lies in the answer's bracket, ends included. Its value is my function's own, and is no further from the target than either end's.
 9. The answer that comes with a best point is the one that I'd get without asking for it.
+10. If a search from a guess, with no budget, answers without evaluating either endpoint, then moving my endpoints further out changes neither the points that it tries nor its answer.
+11. A float search from a guess passes over no doubling, except to go straight to the endpoints with the last of its widening evaluations.
 
 ## Other rules that a user would notice
 - A budget below 3 is refused wherever there's narrowing to do, since two evaluations only look at the endpoints. An ordinary search gives back endpoints that are already neighbors, or within the tolerance, as they are.
@@ -35,7 +37,7 @@ None.
 - If it reaches both endpoints with every value on one side, it gives the same-side error, even on the budget's last evaluation.
 - A budget that runs out while it's still widening, even through a run of integer hits, is an error that gives the lowest and highest points tried.
 - A float step that's finer than the tolerance is lengthened to the absolute tolerance, or to half of the relative one at the guess, if either is longer.
-- Float widening gets what the limit leaves once the ordinary search's worst narrowing is set aside. If doubling can't reach both endpoints in that many evaluations, it doubles for half of them, and spreads the rest over the doublings that remain.
+- Float widening gets at most twice the ordinary search's limit, plus one, counting the guess, whether or not a best point is asked for. It doubles until it has just one evaluation left for each endpoint that it hasn't reached, and then tries those endpoints, with the sides still taking turns.
 
 ### With a best point
 - An ordinary search's limit is one more than without it. A search from a guess keeps its limit, which is already three times the ordinary one, and pays for the new point out of that.

@@ -98,17 +98,16 @@ pub fn find_float_best_from_guess<E>(
   claim terminates
 
   search = counted_search_from_guess(f, target, from, to, tolerance, guess, step, budget)
-  most = min(budget, float_guess_evaluation_limit(from, to, tolerance))
-  Estimate { answer: search.answer(), best: best_point(f, target, search, most) }
+  Estimate { answer: search.answer(), best: best_point(f, target, search, budget) }
 }
 
-// `most` is how many evaluations are allowed in all. If the search took them, an end has to do,
-// since holding one back could have changed its answer.
+// If the search spent the whole budget, an end has to do, since holding an evaluation back could
+// have changed its answer.
 fn best_point<E>(
   f: fn(F64) -> F64 fails E,
   target: F64,
   search: Counted,
-  most: Int,
+  budget: Int,
 ) -> Point<F64, F64> fails Problem | E {
   proved require is_true_of(search.answer(), f, target)
   proved require is_within(search.answer(), F64.min_value(), F64.max_value())
@@ -123,7 +122,7 @@ fn best_point<E>(
 
   end = if is_nearer(above.value, below.value, target) { above } else { below }
   has_line = below.value.is_finite() and above.value.is_finite()
-  if not has_line or search.used >= most { return end }
+  if not has_line or search.used >= budget { return end }
 
   // The crossing may round to an end, which has been evaluated already.
   x = line_crossing(below, above, target)

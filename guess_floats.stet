@@ -17,7 +17,8 @@ pub fn float_guess_evaluation_limit(from: F64, to: F64, tolerance: Tolerance) ->
 
 // Widens outward from `guess`, first by `step` and then twice as far each time, and closes in on
 // the first bracket that it finds, as `find_float` would. `from` and `to` only fence it in, and
-// needn't straddle the target.
+// needn't straddle the target. If doubling would take too many evaluations to reach them, it
+// doubles for as long as it can, and then goes straight to them.
 //
 // It calls `f` at most `budget` times. `f` may return an infinity, but not a NaN. A failure of `f`
 // ends the search, and is passed on.
@@ -115,7 +116,11 @@ inline fn counted_search_from_guess<E>(
   step: F64,
   budget: Int,
 ) -> Counted fails Problem | E {
-  claim if succeeds { result.used == evaluate_float.calls.size }
+  // The limit always has room for a best point.
+  claim if succeeds {
+    result.used == evaluate_float.calls.size < float_guess_evaluation_limit(from, to, tolerance)
+  }
+
   claim if succeeds and result.ending is :narrowed(bracket) | :out_of_budget(bracket) {
     every evaluate_float(_, x) returned _ { not is_inside(x, bracket.below.x, bracket.above.x) }
   }
@@ -126,8 +131,8 @@ inline fn counted_search_from_guess<E>(
   if not (step.is_finite() and step > 0.0) { fail Problem.bad_step }
   check_budget(budget, ordinary_limit)
 
-  // Narrowing may need all that an ordinary search has after its endpoints. Widening gets the rest.
-  most = float_guess_evaluation_limit(from, to, tolerance) - (ordinary_limit - 2)
+  // This leaves enough of the limit for the worst narrowing and for a best point.
+  most = 2 * ordinary_limit + 1
 
   // A zero takes the sign of an endpoint that it equals, so that one evaluation does for both.
   start = evaluate_float(f, if guess == from { from } else if guess == to { to } else { guess })
@@ -167,20 +172,10 @@ inline fn counted_search_from_guess<E>(
       fail Problem.still_widening_float(min(from_side.x, to_side.x), max(from_side.x, to_side.x))
     }
 
-    // A crossing is likeliest near the guess, so the first half of the evaluations always double.
-    // The rest are spread evenly over the points that remain, if there are too many to try.
-    var skipped = 0
-    if used >= most / 2 {
-      from_points = if is_from_done { 0 } else { from_strides.points_left() }
-      to_points = if is_to_done { 0 } else { to_strides.points_left() }
-      skipped = (from_points + to_points - 1) / (most - used)
-    }
-
     is_to_behind = to_strides.doublings <= from_strides.doublings
     is_toward_to = is_from_done or (is_to_behind and not is_to_done)
     (last, end) = if is_toward_to { (to_side, to) } else { (from_side, from) }
     edit strides = if is_toward_to { to_strides } else { from_strides }
-    strides.skip(skipped)
 
     // The endpoints are forced once they'd take all of widening's evaluations that are left.
     can_spare = used + Int(not is_from_done) + Int(not is_to_done) < most

@@ -33,15 +33,3 @@ pub fn Strides.move_past(edit self, tried: F64) {
     @doublings += 1
   }
 }
-
-// Returns about how many more points it would take to reach the endpoint by doubling.
-pub fn Strides.points_left(self) -> Int {
-  // A distance that overflows is still under 2^1025.
-  needed = min((@end - @guess).abs().log2(), 1025.0) - @step.abs().log2()
-  1 + needed.ceil().to_int_clamped(@doublings, most_doublings) - @doublings
-}
-
-// Passes over this many points.
-pub fn Strides.skip(edit self, points: Size) {
-  @doublings = min(@doublings + points, most_doublings)
-}

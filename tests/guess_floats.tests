@@ -326,20 +326,45 @@ test "endpoints that it didn't evaluate can move further out, and nothing change
   }
 }
 
-test "lengthened strides are spread out, so a distant crossing is met before the endpoints" {
+test "when doubling has used its room, it goes straight to the endpoints" {
+  search = Search { from: -huge, to: huge, tolerance: coarse, guess: 0.0 }
+  expect float_guess_evaluation_limit(-huge, huge, coarse) == 144
+
+  var doubled: List<F64> = [0.0]
+  for doublings in 0..=46 {
+    doubled.extend([(1.0).ldexp(doublings), (-1.0).ldexp(doublings)])
+  }
+
+  expect search.run(x => x * x, -1.0)
+    == Run { tried: doubled + [huge, -huge], outcome: :failed(:both_above) }
+
+  reach = (1.0).ldexp(46)
+  expect Search { ..search, budget: 95 }.run(x => x * x, -1.0).outcome
+    == :failed(:still_widening_float(-reach, reach))
+
+  far = search.run(x => x, 1e20)
+  expect far.tried[..96] == doubled + [huge] and far.tried[96..].all(x => reach < x < huge)
+  expect far.outcome == :answered(find_float(x => x, 1e20, reach, huge, coarse))
+
+  // The README warns of this.
+  expect search.run(x => logistic(x / 1e14), 0.9).outcome == :failed(:nan_at_float(huge))
+}
+
+test "a crossing beyond the reach of doubling is found from an endpoint" {
   target = each(1e-200, 1.0, -1.0, 1e200)
   search = Search { from: -huge, to: huge, tolerance: full, guess: 0.0, step: 1e-300 }
   run = search.run(x => x, target)
-  expect run.outcome == :answered(:exact(target))
-  expect run.tried.all(x => x.abs() <= 1e10 * target.abs())
+  expect run.outcome == :answered(:exact(target)) and run.tried.has(huge.copysign(target))
 }
 
-test "the longest widening leaves enough for the hardest narrowing" {
+test "the longest widening leaves enough for the hardest narrowing, and for a best point" {
   tolerance = each(full, fine, Tolerance { relative: 1e-3 }, Tolerance { relative: 1.0 })
   jump = each(-huge, -1e305, 1e305, huge.nextafter(0.0))
   search = Search { from: -huge, to: huge, tolerance, guess: 0.0, step: F64.from_bits(1) }
-  (low, high) = search.run(x => if x <= jump { -1.0 } else { 1.0 }, 0.0).ends()
+  run = search.run(x => if x <= jump { -1.0 } else { 1.0 }, 0.0)
+  (low, high) = run.ends()
   expect low <= jump < high and is_narrow(low, high, tolerance)
+  expect run.tried.size < float_guess_evaluation_limit(-huge, huge, tolerance)
 }
 
 // These are the README's figures.
