@@ -192,7 +192,7 @@ fn narrow_int<Y: Ordered + Copy + Owned, E>(
     invariant used + halvings(distance(near.x, far.x)) <= most
     decreases most - used
 
-    if used == spare { return :out_of_budget(bracket_of(near, far)) }
+    if used >= spare { return :out_of_budget(bracket_of(near, far)) }
 
     middle = evaluate_int(f, midpoint(near.x, far.x))
     used += 1

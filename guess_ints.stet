@@ -140,7 +140,8 @@ pub fn find_int_from_guess<Y: Ordered + Copy + Owned, E>(
 
 // Returns the point after `last` on the way from `guess` to `end`.
 fn next_outward(guess: Int, step: Int, last: Int, end: Int) -> Int {
-  proved require step > 0, is_between(last, guess, end), last != end
+  require step > 0
+  proved require is_between(last, guess, end), last != end
 
   claim result != last and is_between(result, last, end)
   claim most_points(guess, result, end) > most_points(guess, last, end)
