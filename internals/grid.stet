@@ -81,7 +81,9 @@ pub fn Grid.last_index(self) -> Int {
   if doublings <= @precision { 1 << doublings } else { (doublings - @precision + 1) << @precision }
 }
 
-fn Grid.bits_at(self, index: Int) -> Int {
+// The result fits an Int, but that takes a long proof. An importer can only use the claims that
+// call this if a brief search shows that it returns, so it works in an i128, with room to spare.
+fn Grid.bits_at(self, index: Int) -> i128 {
   require 0 <= index <= @last_index()
 
   claim 0 <= result <= infinity_bits and float_units(result) == @units_at(index)
@@ -92,7 +94,7 @@ fn Grid.bits_at(self, index: Int) -> Int {
   (significand, exponent) = unpack(index, @precision)
   shift = min(fraction_bits + 1 - significand.bit_width(), exponent + @scale)
   proof shifting_up_is_exact(self, index, significand, exponent, shift)
-  pack(significand << shift, exponent + @scale - shift, fraction_bits)
+  (i128(exponent + @scale - shift) << fraction_bits) + (i128(significand) << shift)
 }
 
 fn Grid.floor_of_bits(self, bits: Int) -> Int {
