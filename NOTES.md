@@ -15,6 +15,7 @@ None.
 9. The answer that comes with a best point is the one that I'd get without asking for it.
 10. If a search from a guess, with no budget, answers without evaluating either endpoint, then moving my endpoints further out changes neither the points that it tries nor its answer.
 11. A float search from a guess passes over no doubling, except to go straight to the endpoints with the last of its widening evaluations.
+12. What README.md calls proved, my own program can rely on and still be released, apart from limits that README.md gives.
 
 ## Other rules that a user would notice
 - A budget below 3 is refused wherever there's narrowing to do, since two evaluations only look at the endpoints. An ordinary search gives back endpoints that are already neighbors, or within the tolerance, as they are.
