@@ -11,37 +11,22 @@ None.
 5. For a monotone function and enough budget, the integer search finds the boundary that a linear scan from `from` toward `to` finds, anywhere in the integer range. So of several hits, it gives the one nearest `from`. The search from a guess gives the same answer, whatever the guess and step.
 6. The ordinary float search never costs more than twice plain bisection's worst case, plus four evaluations, whatever my function does. The limit of a search from a guess is at most three times the ordinary search's.
 7. Bad endpoints, guesses and steps, and NaNs, are reported as errors, and a search with nothing wrong in it is never refused.
-8. A best point is the exact hit, or lies in the answer's bracket, ends included. Its value is my function's own, and is no further from the target than either end's.
-9. The answer that comes with a best point is the one that I'd get without asking for it.
-10. If a search from a guess, with no budget, answers without evaluating either endpoint, then moving my endpoints further out changes neither the points that it tries nor its answer.
-11. A float search from a guess passes over no doubling, except to go straight to the endpoints with the last of its widening evaluations.
-12. What README.md calls proved, my own program can rely on and still be released, apart from limits that README.md gives.
+8. Asking for a best point doesn't change the answer. The best point is the exact hit, or lies in the answer's bracket, ends included. Its value is my function's own, and is no further from the target than either end's.
+9. If a search from a guess, with no budget, answers without evaluating either endpoint, then moving my endpoints further out changes neither the points that it tries nor its answer.
+10. Float widening gets at most twice the ordinary search's limit, plus one, counting the guess. It passes over no doubling until it has just one evaluation left for each endpoint that it hasn't reached. Then it goes straight to those endpoints, with the sides still taking turns.
+11. What README.md calls proved, my own program can rely on and still be released, apart from limits that README.md gives.
 
 ## Other rules that a user would notice
-- A budget below 3 is refused wherever there's narrowing to do, since two evaluations only look at the endpoints. An ordinary search gives back endpoints that are already neighbors, or within the tolerance, as they are.
-- An ordinary search evaluates `from` first. If it hits the target, that's the answer, and `to` isn't evaluated, even if it would give a NaN.
-- A NaN is only reported if the search evaluates the place where it is, and the first one ends the search.
-- A NaN target, a bad tolerance, budget, guess or step, and an endpoint that isn't finite are refused before any evaluation.
 - The function's values and the target may be infinite.
 - A tolerance has to be finite and at least 0. A relative one above 1 is refused, since it's most likely a percentage.
 - A bracket's width is compared with the tolerance in ordinary float arithmetic, rounding included.
+- An ordinary search gives back endpoints that straddle the target as they are, if they're already neighbors or within the tolerance.
 - Equal endpoints are allowed, and give an exact hit or a same-side error. If they miss the target, an ordinary search evaluates that place twice.
-- A float search stops at the first exact hit that it meets, which may be anywhere in a flat run.
 - While it narrows, a float search only tries points that are spaced about as widely as the tolerance. So with a coarse tolerance, even a straight line usually gives a bracket and not an exact hit.
-- A smaller budget doesn't change which points are tried. It only stops the search sooner.
 
 ### From a guess
-- It evaluates the guess, then one step toward `to`, one step toward `from`, then twice as far on each side, and so on. A point that would pass an endpoint is that endpoint, and finishes that side. A point that rounds to one already tried is skipped.
+- A float step that's finer than the tolerance is lengthened to the absolute tolerance, or to half of the relative one at the guess, if either is longer.
+- A point that rounds to one already tried is skipped.
 - 0.0 and -0.0 are one place, so a guess or a point that equals an endpoint is evaluated as that endpoint, with its sign. Only a search from one zero to the other may evaluate both, since a function such as `1 / x` straddles the target there.
-- At the first point on the other side of the target, it narrows between that point and the one before it on that side, just as an ordinary search between the two would.
 - After an integer hit at the guess or on the `from` side, it widens only toward `from`, until it leaves the hits or reaches `from`. After a hit on the `to` side, it narrows.
 - If it reaches both endpoints with every value on one side, it gives the same-side error, even on the budget's last evaluation.
-- A budget that runs out while it's still widening, even through a run of integer hits, is an error that gives the lowest and highest points tried.
-- A float step that's finer than the tolerance is lengthened to the absolute tolerance, or to half of the relative one at the guess, if either is longer.
-- Float widening gets at most twice the ordinary search's limit, plus one, counting the guess, whether or not a best point is asked for. It doubles until it has just one evaluation left for each endpoint that it hasn't reached, and then tries those endpoints, with the sides still taking turns.
-
-### With a best point
-- An ordinary search's limit is one more than without it. A search from a guess keeps its limit, which is already three times the ordinary one, and pays for the new point out of that.
-- If the search spends the whole budget, even by finishing on its last evaluation, there's no new point, and the best point is the nearer end.
-- A new point that rounds to an end of the bracket isn't evaluated again.
-- Distances from the target are compared exactly, so two that only round or overflow to the same float aren't a tie.
