@@ -1,4 +1,4 @@
-// The search over floats.
+// The ordinary search over floats, and the narrowing that every float search ends with.
 
 part of crossing
 
