@@ -50,8 +50,8 @@ pub fn find_float_best<E>(
 
   claim terminates
 
-  search = counted_search(f, target, from, to, tolerance, budget)
-  Estimate { answer: search.answer(), best: best_point(f, target, search, budget) }
+  search = float_search_for_best(f, target, from, to, tolerance, budget)
+  Estimate { answer: search.answer, best: best_point(f, target, search, budget) }
 }
 
 // Gives `find_float_from_guess`'s answer, and a best point with it, as `find_float_best` does.
@@ -97,8 +97,8 @@ pub fn find_float_best_from_guess<E>(
 
   claim terminates
 
-  search = counted_search_from_guess(f, target, from, to, tolerance, guess, step, budget)
-  Estimate { answer: search.answer(), best: best_point(f, target, search, budget) }
+  search = float_search_for_best_from_guess(f, target, from, to, tolerance, guess, step, budget)
+  Estimate { answer: search.answer, best: best_point(f, target, search, budget) }
 }
 
 // If the search spent the whole budget, an end has to do, since holding an evaluation back could
@@ -106,17 +106,17 @@ pub fn find_float_best_from_guess<E>(
 fn best_point<E>(
   f: fn(F64) -> F64 fails E,
   target: F64,
-  search: Counted,
+  search: FloatAnswerForBest,
   budget: Int,
 ) -> Point<F64, F64> fails Problem | E {
-  proved require is_true_of(search.answer(), f, target)
-  proved require is_within(search.answer(), F64.min_value(), F64.max_value())
-  proved require if search.ending is :hit(point) { identical(point.value, f(point.x)) }
+  proved require is_true_of(search.answer, f, target)
+  proved require is_within(search.answer, F64.min_value(), F64.max_value())
+  proved require if search.answer is :exact(x) { identical(search.hit_value, f(x)) }
 
-  claim if succeeds { is_best_of(result, search.answer(), f, target) }
+  claim if succeeds { is_best_of(result, search.answer, f, target) }
 
-  Bracket { below, above } = match search.ending {
-    :hit(point) => return point
+  Bracket { below, above } = match search.answer {
+    :exact(x) => return Point { x, value: search.hit_value }
     :narrowed(bracket) | :out_of_budget(bracket) => bracket
   }
 

@@ -10,18 +10,15 @@ import ./internals/grid { Grid, cell_is_narrow, narrow_spans_few_cells, points_a
 // whichever is more. Neighboring floats always pass, so `Tolerance {}` asks for full precision.
 pub data Tolerance { absolute: F64 = 0.0, relative: F64 = 0.0 }
 
-// How a search ended, and how many evaluations it took.
-data Counted { ending: Ending, used: Int }
+// A float search's answer, with the two things that a best point needs besides.
+data FloatAnswerForBest {
+  answer: Answer<F64, F64>,
+  hit_value: F64 = 0.0,  // Only an exact hit has one. It may be -0.0 where the target is 0.0.
+  used: Int,             // The evaluations that the answer took.
+}
 
-// Unlike an Answer, this keeps a hit's value, which may be -0.0 where the target is 0.0.
-type Ending = hit(Point<F64, F64>) | narrowed(Bracket<F64, F64>) | out_of_budget(Bracket<F64, F64>)
-
-fn Counted.answer(self) -> Answer<F64, F64> {
-  match @ending {
-    :hit(point) => :exact(point.x)
-    :narrowed(bracket) => :narrowed(bracket)
-    :out_of_budget(bracket) => :out_of_budget(bracket)
-  }
+fn hit_at(point: Point<F64, F64>, used: Int) -> FloatAnswerForBest {
+  FloatAnswerForBest { answer: :exact(point.x), hit_value: point.value, used }
 }
 
 // Returns the most calls that `find_float` can make to its function, which is never more than 130.
@@ -117,18 +114,19 @@ pub fn find_float<E>(
 
   claim terminates
 
-  counted_search(f, target, from, to, tolerance, budget).answer()
+  float_search_for_best(f, target, from, to, tolerance, budget).answer
 }
 
-// Without `inline`, the count slows down a search that doesn't need it.
-inline fn counted_search<E>(
+// The search behind `find_float` and `find_float_best`. Without `inline`, the first would be slowed
+// down by what only the second needs.
+inline fn float_search_for_best<E>(
   f: fn(F64) -> F64 fails E,
   target: F64,
   from: F64,
   to: F64,
   tolerance: Tolerance,
   budget: Int,
-) -> Counted fails Problem | E {
+) -> FloatAnswerForBest fails Problem | E {
   claim if succeeds { result.used == evaluate_float.calls.size }
 
   limit = float_evaluation_limit(from, to, tolerance)
@@ -136,13 +134,13 @@ inline fn counted_search<E>(
   check_budget(budget, limit)
 
   start = evaluate_float(f, from)
-  if start.value == target { return Counted { ending: :hit(start), used: 1 } }
+  if start.value == target { return hit_at(start, used: 1) }
   end = evaluate_float(f, to)
-  if end.value == target { return Counted { ending: :hit(end), used: 2 } }
+  if end.value == target { return hit_at(end, used: 2) }
   check_sides(start, end, target)
 
   narrowing = narrow_float(f, target, start, end, tolerance, budget - 2)
-  Counted { ..narrowing, used: 2 + narrowing.used }
+  FloatAnswerForBest { ..narrowing, used: 2 + narrowing.used }
 }
 
 // Closes in between two points that have been evaluated, and whose values straddle the target, with
@@ -154,31 +152,30 @@ fn narrow_float<E>(
   end: Point<F64, F64>,
   tolerance: Tolerance,
   spare: Int,
-) -> Counted fails Problem | E {
+) -> FloatAnswerForBest fails Problem | E {
   proved require start.value == f(start.x) and end.value == f(end.x)
   proved require start.value < target < end.value or start.value > target > end.value
   proved require start.x.is_finite(), end.x.is_finite(), tolerance.is_valid(), spare >= 0
 
   claim if succeeds {
-    is_true_of(result.answer(), f, target) and is_within(result.answer(), start.x, end.x)
+    is_true_of(result.answer, f, target) and is_within(result.answer, start.x, end.x)
   }
 
-  claim if succeeds and result.ending is :hit(point) { identical(point.value, f(point.x)) }
+  claim if succeeds and result.answer is :exact(x) { identical(result.hit_value, f(x)) }
   claim if succeeds and not is_narrow(start.x, end.x, tolerance) {
-    is_smaller(result.answer(), start.x, end.x)
-      or (spare == 0 and result.answer() is :out_of_budget(_))
+    is_smaller(result.answer, start.x, end.x) or (spare == 0 and result.answer is :out_of_budget(_))
   }
 
-  claim if succeeds and result.answer() is :narrowed(Bracket { below, above }) {
+  claim if succeeds and result.answer is :narrowed(Bracket { below, above }) {
     is_narrow(below.x, above.x, tolerance)
   }
 
   // The values alone don't show this, since a function can tell 0.0 from -0.0.
-  claim if succeeds and result.answer() is :narrowed(bracket) | :out_of_budget(bracket) {
+  claim if succeeds and result.answer is :narrowed(bracket) | :out_of_budget(bracket) {
     bracket.below.x != bracket.above.x or start.x == end.x
   }
 
-  claim if succeeds and result.answer() is :out_of_budget(_) {
+  claim if succeeds and result.answer is :out_of_budget(_) {
     evaluate_float.calls.size == spare < float_evaluation_limit(start.x, end.x, tolerance) - 2
   }
 
@@ -190,7 +187,7 @@ fn narrow_float<E>(
   }
 
   // Nothing inside the final bracket has been tried.
-  claim if succeeds and result.ending is :narrowed(bracket) | :out_of_budget(bracket) {
+  claim if succeeds and result.answer is :narrowed(bracket) | :out_of_budget(bracket) {
     every evaluate_float(_, x) returned _ { not is_inside(x, bracket.below.x, bracket.above.x) }
   }
 
@@ -254,7 +251,7 @@ fn narrow_float<E>(
     }
 
     if used == spare {
-      return Counted { ending: :out_of_budget(bracket_of(low, high)), used }
+      return FloatAnswerForBest { answer: :out_of_budget(bracket_of(low, high)), used }
     }
 
     // Bisection is forced whenever it would take all the evaluations that are left.
@@ -274,7 +271,7 @@ fn narrow_float<E>(
 
     probe = evaluate_float(f, x)
     used += 1
-    if probe.value == target { return Counted { ending: :hit(probe), used } }
+    if probe.value == target { return hit_at(probe, used) }
 
     brent.record(sample_of(probe, target))
     if is_same_side(probe.value, low.value, target) {
@@ -286,7 +283,7 @@ fn narrow_float<E>(
     }
   }
 
-  Counted { ending: :narrowed(bracket_of(low, high)), used }
+  FloatAnswerForBest { answer: :narrowed(bracket_of(low, high)), used }
 }
 
 // The claims count this helper's calls, so the search has to call `f` through it.

@@ -102,11 +102,12 @@ pub fn find_float_from_guess<E>(
 
   claim terminates
 
-  counted_search_from_guess(f, target, from, to, tolerance, guess, step, budget).answer()
+  float_search_for_best_from_guess(f, target, from, to, tolerance, guess, step, budget).answer
 }
 
-// Without `inline`, the count slows down a search that doesn't need it.
-inline fn counted_search_from_guess<E>(
+// The search behind `find_float_from_guess` and `find_float_best_from_guess`. Without `inline`, the
+// first would be slowed down by what only the second needs.
+inline fn float_search_for_best_from_guess<E>(
   f: fn(F64) -> F64 fails E,
   target: F64,
   from: F64,
@@ -115,13 +116,13 @@ inline fn counted_search_from_guess<E>(
   guess: F64,
   step: F64,
   budget: Int,
-) -> Counted fails Problem | E {
+) -> FloatAnswerForBest fails Problem | E {
   // The limit always has room for a best point.
   claim if succeeds {
     result.used == evaluate_float.calls.size < float_guess_evaluation_limit(from, to, tolerance)
   }
 
-  claim if succeeds and result.ending is :narrowed(bracket) | :out_of_budget(bracket) {
+  claim if succeeds and result.answer is :narrowed(bracket) | :out_of_budget(bracket) {
     every evaluate_float(_, x) returned _ { not is_inside(x, bracket.below.x, bracket.above.x) }
   }
 
@@ -136,7 +137,7 @@ inline fn counted_search_from_guess<E>(
 
   // A zero takes the sign of an endpoint that it equals, so that one evaluation does for both.
   start = evaluate_float(f, if guess == from { from } else if guess == to { to } else { guess })
-  if start.value == target { return Counted { ending: :hit(start), used: 1 } }
+  if start.value == target { return hit_at(start, used: 1) }
 
   // These are the outermost points so far.
   var from_side = start, to_side = start, used = 1
@@ -190,7 +191,7 @@ inline fn counted_search_from_guess<E>(
 
     probe = evaluate_float(f, x)
     used += 1
-    if probe.value == target { return Counted { ending: :hit(probe), used } }
+    if probe.value == target { return hit_at(probe, used) }
     if not is_same_side(probe.value, last.value, target) {
       (near, far) = if is_toward_to { (last, probe) } else { (probe, last) }
       proof inner_limit_is_no_more(from, to, near.x, far.x, tolerance)
@@ -199,7 +200,7 @@ inline fn counted_search_from_guess<E>(
       }
 
       narrowing = narrow_float(f, target, near, far, tolerance, budget - used)
-      spec answer = narrowing.answer()
+      spec answer = narrowing.answer
 
       // A bracket that's as wide as the endpoints has only cost two evaluations, so it's narrowed.
       prove if not is_narrow(from, to, tolerance) { is_smaller(answer, from, to) } by {
@@ -213,7 +214,7 @@ inline fn counted_search_from_guess<E>(
         }
       }
 
-      return Counted { ..narrowing, used: used + narrowing.used }
+      return FloatAnswerForBest { ..narrowing, used: used + narrowing.used }
     }
 
     if is_toward_to { to_side = probe } else { from_side = probe }
