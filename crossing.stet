@@ -4,7 +4,7 @@
 
 pub module
 
-part ints, floats, guess_ints, guess_floats, best, common, terms, float_limit_proofs
+part ints, floats, guess_ints, guess_floats, widen_floats, best, common, terms, float_limit_proofs
 
 // The default budget, which leaves only the search's own evaluation limit.
 pub const unlimited: Int = Int.max_value()

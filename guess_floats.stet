@@ -2,8 +2,6 @@
 
 part of crossing
 
-import ./internals/strides { Strides }
-
 // Returns the most calls that `find_float_from_guess` can make to its function, whatever the guess
 // and step. It's never more than 390.
 pub fn float_guess_evaluation_limit(from: F64, to: F64, tolerance: Tolerance) -> Int fails Problem {
@@ -128,101 +126,44 @@ inline fn float_search_for_best_from_guess<E>(
 
   ordinary_limit = float_evaluation_limit(from, to, tolerance)
   if target.is_nan() { fail Problem.nan_target }
-  if not (from <= guess <= to or to <= guess <= from) { fail Problem.bad_guess }
-  if not (step.is_finite() and step > 0.0) { fail Problem.bad_step }
+  check_guess(from, to, guess, step)
   check_budget(budget, ordinary_limit)
 
   // This leaves enough of the limit for the worst narrowing and for a best point.
-  most = 2 * ordinary_limit + 1
-
-  // A zero takes the sign of an endpoint that it equals, so that one evaluation does for both.
-  start = evaluate_float(f, if guess == from { from } else if guess == to { to } else { guess })
-  if start.value == target { return hit_at(start, used: 1) }
-
-  // These are the outermost points so far.
-  var from_side = start, to_side = start, used = 1
+  room = 2 * ordinary_limit + 1
   stride = max(step, tolerance.least_stride(guess))
-  var from_strides = Strides.new(guess, stride, from), to_strides = Strides.new(guess, stride, to)
-  loop {
-    // They hold the function's own values, on the guess's side of the target.
-    invariant from_side.value == f(from_side.x) and to_side.value == f(to_side.x)
-    invariant is_same_side(from_side.value, start.value, target)
-    invariant is_same_side(to_side.value, start.value, target)
-
-    // All that's been tried is between them.
-    invariant from <= from_side.x <= to_side.x <= to or from >= from_side.x >= to_side.x >= to
-    invariant from_side.x != from or identical(from_side.x, from)
-    invariant to_side.x != to or identical(to_side.x, to) or from == to
-    invariant every evaluate_float(_, x) returned _ { is_between(x, from_side.x, to_side.x) }
-    invariant any evaluate_float(_, x) returned _ { x == from_side.x }
-    invariant any evaluate_float(_, x) returned _ { x == to_side.x }
-    invariant evaluate_float never failed
-    invariant used == 1 or from_side.x != to_side.x or (from == to and identical(to_side.x, to))
-    invariant used > 1 or every evaluate_float(_, x) returned _ { identical(x, to_side.x) }
-
-    // There are still enough evaluations to try both endpoints.
-    invariant evaluate_float.calls.size == used and 1 <= used <= budget
-    invariant used + Int(not identical(from_side.x, from)) + Int(not identical(to_side.x, to))
-      <= most
-    decreases most - used
-
-    is_from_done = from_side.x.bits() == from.bits()
-    is_to_done = to_side.x.bits() == to.bits()
-    if is_from_done and is_to_done { fail same_side_problem(start.value, target) }
-    if used == budget {
-      fail Problem.still_widening_float(min(from_side.x, to_side.x), max(from_side.x, to_side.x))
-    }
-
-    is_to_behind = to_strides.doublings <= from_strides.doublings
-    is_toward_to = is_from_done or (is_to_behind and not is_to_done)
-    (last, end) = if is_toward_to { (to_side, to) } else { (from_side, from) }
-    edit strides = if is_toward_to { to_strides } else { from_strides }
-
-    // The endpoints are forced once they'd take all of widening's evaluations that are left.
-    can_spare = used + Int(not is_from_done) + Int(not is_to_done) < most
-    proposed = strides.point()
-    x = if can_spare and (last.x < proposed < end or end < proposed < last.x) {
-      proposed
-    } else {
-      end
-    }
-
-    strides.move_past(x)
-
-    probe = evaluate_float(f, x)
-    used += 1
-    if probe.value == target { return hit_at(probe, used) }
-    if not is_same_side(probe.value, last.value, target) {
-      (near, far) = if is_toward_to { (last, probe) } else { (probe, last) }
-      proof inner_limit_is_no_more(from, to, near.x, far.x, tolerance)
-      if float_evaluation_limit(near.x, far.x, tolerance) > ordinary_limit {
-        rounding_widened_part(from, to, near.x, far.x, tolerance)
-      }
-
+  match widen_float(f, target, from, to, guess, stride, room, budget) {
+    :hit(point, used) => hit_at(point, used)
+    :straddle(near, far, used) => {
+      check_inner_limit(from, to, near.x, far.x, tolerance, ordinary_limit)
       narrowing = narrow_float(f, target, near, far, tolerance, budget - used)
-      spec answer = narrowing.answer
-
-      // A bracket that's as wide as the endpoints has only cost two evaluations, so it's narrowed.
-      prove if not is_narrow(from, to, tolerance) { is_smaller(answer, from, to) } by {
-        prove from <= near.x < far.x <= to or from >= near.x > far.x >= to
-        if near.x == from and far.x == to {
-          prove used == 2 and not is_narrow(near.x, far.x, tolerance)
-          prove budget > 2 or float_evaluation_limit(near.x, far.x, tolerance) == 2
-          prove is_smaller(answer, near.x, far.x)
-        } else {
-          prove is_smaller(answer, from, to)
-        }
-      }
-
-      return FloatAnswerForBest { ..narrowing, used: used + narrowing.used }
+      proof inner_answer_is_smaller(narrowing.answer, from, to, near.x, far.x, tolerance)
+      FloatAnswerForBest { ..narrowing, used: used + narrowing.used }
     }
-
-    if is_toward_to { to_side = probe } else { from_side = probe }
   }
+}
+
+fn check_guess(from: F64, to: F64, guess: F64, step: F64) fails Problem {
+  if not (from <= guess <= to or to <= guess <= from) { fail :bad_guess }
+  if not (step.is_finite() and step > 0.0) { fail :bad_step }
 }
 
 // Returns a stride that's within the tolerance on either side of x. A shorter one would be wasted.
 fn Tolerance.least_stride(self, x: F64) -> F64 { max(@absolute, @relative * x.abs() / 2.0) }
+
+// Narrowing from `a` to `b` has to fit in the endpoints' own limit, which is all that's kept for
+// it.
+inline fn check_inner_limit(from: F64, to: F64, a: F64, b: F64, tolerance: Tolerance, limit: Int)
+    fails Problem {
+  proved require from.is_finite(), to.is_finite(), tolerance.is_valid()
+  proved require is_between(a, from, to), is_between(b, from, to)
+  proved require limit == float_evaluation_limit(from, to, tolerance)
+
+  proof inner_limit_is_no_more(from, to, a, b, tolerance)
+  if float_evaluation_limit(a, b, tolerance) > limit {
+    rounding_widened_part(from, to, a, b, tolerance)
+  }
+}
 
 // IEEE 754's rounding keeps order, so any part of a narrow bracket is narrow too. The prover can't
 // see that, so callers prove that they only get here if it's false.
@@ -261,4 +202,24 @@ proof fn inner_limit_is_no_more(from: F64, to: F64, a: F64, b: F64, tolerance: T
 
     prove most_steps(inner_first, inner_last) <= most_steps(first, last)
   }
+}
+
+// What narrowing claims for a bracket inside the endpoints also holds for the endpoints.
+proof fn inner_answer_is_smaller(
+  answer: Answer<F64, F64>,
+  from: F64,
+  to: F64,
+  a: F64,
+  b: F64,
+  tolerance: Tolerance,
+) {
+  require from == to or from <= a < b <= to or from >= a > b >= to
+  require from.is_finite(), to.is_finite(), tolerance.is_valid(), is_within(answer, a, b)
+  require if answer is :narrowed(bracket) | :out_of_budget(bracket) {
+    bracket.below.x != bracket.above.x or a == b
+  }
+
+  require if a == from and b == to and not is_narrow(a, b, tolerance) { is_smaller(answer, a, b) }
+
+  claim if not is_narrow(from, to, tolerance) { is_smaller(answer, from, to) }
 }

@@ -8,10 +8,10 @@ const most_doublings = 2099
 type Doublings = Int where 0 <= it <= most_doublings
 
 // The next point is `step * 2^doublings` from the guess. `step` has the sign of its side.
-pub type Strides { guess: F64, step: F64, end: F64, pub readonly doublings: Doublings }
+pub type Strides { guess: F64, step: F64, pub readonly doublings: Doublings }
 
 pub fn Strides.new(guess: F64, step: F64, end: F64) -> Strides {
-  var strides = Strides { guess, step: if end < guess { -step } else { step }, end, doublings: 0 }
+  var strides = Strides { guess, step: if end < guess { -step } else { step }, doublings: 0 }
   strides.move_past(guess)
   strides
 }
