@@ -43,9 +43,7 @@ pub fn find_float_best<E>(
   // The first NaN ends the search, and is reported.
   claim before evaluate_float(_, _) { evaluate_float never failed }
   claim every evaluate_float(_, x) failed _ {
-    if f(x) returns value {
-      value.is_nan() and fails :nan_at_float(at) and identical(at, x)
-    }
+    is_nan_reported(f, x, if fails :nan_at_float(at) { at } else { none })
   }
 
   claim terminates
@@ -81,18 +79,12 @@ pub fn find_float_best_from_guess<E>(
   }
 
   claim before evaluate_float(_, x) { is_between(x, from, to) }
-  claim before evaluate_float(_, x) {
-    every evaluate_float(_, earlier) returned _ {
-      earlier != x or (from == to and not identical(earlier, x))
-    }
-  }
+  claim before evaluate_float(_, x) { is_new_place(x, from, to) }
 
   // The first NaN ends the search, and is reported.
   claim before evaluate_float(_, _) { evaluate_float never failed }
   claim every evaluate_float(_, x) failed _ {
-    if f(x) returns value {
-      value.is_nan() and fails :nan_at_float(at) and identical(at, x)
-    }
+    is_nan_reported(f, x, if fails :nan_at_float(at) { at } else { none })
   }
 
   claim terminates

@@ -92,24 +92,13 @@ pub fn find_float<E>(
 
   // A search is only refused for something that's really wrong with it.
   claim if fails Problem(problem) {
-    match problem {
-      :both_below => f(from) < target and f(to) < target
-      :both_above => f(from) > target and f(to) > target
-      :endpoint_not_finite => not (from.is_finite() and to.is_finite())
-      :nan_target => target.is_nan()
-      :nan_at_float(x) => is_between(x, from, to) and f(x).is_nan()
-      :bad_tolerance => not is_allowed(tolerance)
-      :budget_below(least) => budget < least == min(3, float_evaluation_limit(from, to, tolerance))
-      else => false
-    }
+    is_true_float_problem(problem, f, target, from, to, tolerance, budget)
   }
 
   // The first NaN ends the search, and is reported.
   claim before evaluate_float(_, _) { evaluate_float never failed }
   claim every evaluate_float(_, x) failed _ {
-    if f(x) returns value {
-      value.is_nan() and fails :nan_at_float(at) and identical(at, x)
-    }
+    is_nan_reported(f, x, if fails :nan_at_float(at) { at } else { none })
   }
 
   claim terminates
@@ -197,9 +186,7 @@ fn narrow_float<E>(
 
   claim before evaluate_float(_, _) { evaluate_float never failed }
   claim every evaluate_float(_, x) failed _ {
-    if f(x) returns value {
-      value.is_nan() and fails :nan_at_float(at) and identical(at, x)
-    }
+    is_nan_reported(f, x, if fails :nan_at_float(at) { at } else { none })
   }
 
   (from, to) = (start.x, end.x)

@@ -55,32 +55,20 @@ pub fn find_float_from_guess<E>(
     evaluate_float.calls.size <= limit
   }
 
-  // Bad arguments cost no evaluation, the guess comes first, and no place is tried twice. Endpoints
-  // of 0.0 and -0.0 are two places.
+  // Bad arguments cost no evaluation, the guess comes first, and no place is tried twice.
   claim before evaluate_float(_, x) { is_valid and is_between(x, from, to) }
   claim before evaluate_float(_, x) { evaluate_float.calls.size > 0 or x == guess }
-  claim before evaluate_float(_, x) {
-    every evaluate_float(_, earlier) returned _ {
-      earlier != x or (from == to and not identical(earlier, x))
-    }
-  }
+  claim before evaluate_float(_, x) { is_new_place(x, from, to) }
 
   // A search only fails for something that's really wrong with it.
   claim if fails Problem(problem) {
     match problem {
-      :both_below => f(from) < target and f(to) < target
-      :both_above => f(from) > target and f(to) > target
-      :endpoint_not_finite => not (from.is_finite() and to.is_finite())
-      :nan_target => target.is_nan()
-      :nan_at_float(x) => is_between(x, from, to) and f(x).is_nan()
-      :bad_tolerance => not is_allowed(tolerance)
-      :budget_below(least) => budget < least == min(3, float_evaluation_limit(from, to, tolerance))
       :bad_guess => not is_between(guess, from, to)
       :bad_step => not (step.is_finite() and step > 0.0)
       :still_widening_float(_, _) => {
         evaluate_float.calls.size == budget < float_guess_evaluation_limit(from, to, tolerance)
       }
-      else => false
+      else => is_true_float_problem(problem, f, target, from, to, tolerance, budget)
     }
   }
 
@@ -93,9 +81,7 @@ pub fn find_float_from_guess<E>(
   // The first NaN ends the search, and is reported.
   claim before evaluate_float(_, _) { evaluate_float never failed }
   claim every evaluate_float(_, x) failed _ {
-    if f(x) returns value {
-      value.is_nan() and fails :nan_at_float(at) and identical(at, x)
-    }
+    is_nan_reported(f, x, if fails :nan_at_float(at) { at } else { none })
   }
 
   claim terminates

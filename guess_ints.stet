@@ -57,15 +57,10 @@ pub fn find_int_from_guess<Y: Ordered + Copy + Owned, E>(
   // A search only fails for something that's really wrong with it.
   claim if fails Problem(problem) {
     match problem {
-      :both_below => f(from) < target and f(to) < target
-      :both_above => f(from) > target and f(to) > target
-      :nan_target => target != target
-      :nan_at_int(x) => is_between(x, from, to) and f(x) != f(x)
-      :budget_below(least) => budget < least == least_budget
       :bad_guess => not is_between(guess, from, to)
       :bad_step => step <= 0
       :still_widening_int(_, _) => evaluate_int.calls.size == budget < limit
-      else => false
+      else => is_true_int_problem(problem, f, target, from, to, budget)
     }
   }
 
@@ -78,7 +73,7 @@ pub fn find_int_from_guess<Y: Ordered + Copy + Owned, E>(
   // The first NaN ends the search, and is reported.
   claim before evaluate_int<Y>(_, _) { evaluate_int never failed }
   claim every evaluate_int<Y>(_, x) failed _ {
-    if f(x) returns value { fails :nan_at_int(x) and value != value }
+    is_nan_reported(f, x, if fails :nan_at_int(at) { at } else { none })
   }
 
   claim terminates

@@ -55,21 +55,12 @@ pub fn find_int<Y: Ordered + Copy + Owned, E>(
   }
 
   // A search is only refused for something that's really wrong with it.
-  claim if fails Problem(problem) {
-    match problem {
-      :both_below => f(from) < target and f(to) < target
-      :both_above => f(from) > target and f(to) > target
-      :nan_target => target != target
-      :nan_at_int(x) => is_between(x, from, to) and f(x) != f(x)
-      :budget_below(least) => budget < least == min(3, limit)
-      else => false
-    }
-  }
+  claim if fails Problem(problem) { is_true_int_problem(problem, f, target, from, to, budget) }
 
   // The first NaN ends the search, and is reported.
   claim before evaluate_int<Y>(_, _) { evaluate_int never failed }
   claim every evaluate_int<Y>(_, x) failed _ {
-    if f(x) returns value { fails :nan_at_int(x) and value != value }
+    is_nan_reported(f, x, if fails :nan_at_int(at) { at } else { none })
   }
 
   claim terminates

@@ -89,3 +89,68 @@ pub spec fn is_narrow(a: F64, b: F64, tolerance: Tolerance) -> Bool {
 pub spec fn is_allowed(tolerance: Tolerance) -> Bool {
   tolerance.absolute.is_finite() and tolerance.absolute >= 0.0 and 0.0 <= tolerance.relative <= 1.0
 }
+
+// What a failed evaluation at x means: unless `f` itself failed, it gave a NaN, and the search's
+// Problem holds that very x.
+spec fn is_nan_reported<X: Plain, Y: Equal, E>(f: fn(X) -> Y fails E, x: X, reported: X?) -> Bool {
+  if f(x) returns value { value != value and reported is some(at) and identical(at, x) }
+}
+
+// A float search hasn't tried this place yet. Endpoints of 0.0 and -0.0 are two places.
+spec fn is_new_place(x: F64, from: F64, to: F64) -> Bool {
+  every evaluate_float(_, earlier) returned _ {
+    earlier != x or (from == to and not identical(earlier, x))
+  }
+}
+
+// What's really wrong with a search that fails with this problem, for the problems that integers
+// and floats share.
+spec fn is_true_problem<X: Plain, Y: Ordered, E>(
+  problem: Problem,
+  f: fn(X) -> Y fails E,
+  target: Y,
+  from: X,
+  to: X,
+) -> Bool fails E {
+  match problem {
+    :both_below => f(from) < target and f(to) < target
+    :both_above => f(from) > target and f(to) > target
+    :nan_target => target != target
+    else => false
+  }
+}
+
+// This adds the other problems that both integer searches may give.
+spec fn is_true_int_problem<Y: Ordered, E>(
+  problem: Problem,
+  f: fn(Int) -> Y fails E,
+  target: Y,
+  from: Int,
+  to: Int,
+  budget: Int,
+) -> Bool fails E {
+  match problem {
+    :nan_at_int(x) => is_between(x, from, to) and f(x) != f(x)
+    :budget_below(least) => budget < least == min(3, int_evaluation_limit(from, to))
+    else => is_true_problem(problem, f, target, from, to)
+  }
+}
+
+// And this adds those that both float searches may give.
+spec fn is_true_float_problem<E>(
+  problem: Problem,
+  f: fn(F64) -> F64 fails E,
+  target: F64,
+  from: F64,
+  to: F64,
+  tolerance: Tolerance,
+  budget: Int,
+) -> Bool fails Problem | E {
+  match problem {
+    :endpoint_not_finite => not (from.is_finite() and to.is_finite())
+    :nan_at_float(x) => is_between(x, from, to) and f(x).is_nan()
+    :bad_tolerance => not is_allowed(tolerance)
+    :budget_below(least) => budget < least == min(3, float_evaluation_limit(from, to, tolerance))
+    else => is_true_problem(problem, f, target, from, to)
+  }
+}
