@@ -1,4 +1,5 @@
 import random
+import ../tests/helpers { huge, tiny }
 
 test "an absolute width gives the multiples of a power of two" {
   grid = Grid.new(0.3, 0.0)
@@ -36,9 +37,6 @@ fn expect_good_cell(absolute: F64, relative: F64, x: F64) {
   expect end - start <= allowed or start.nextafter(end) == end
   expect high - low >= allowed / 4.0
 }
-
-const tiny = F64.from_bits(1)
-const huge = F64.max_value()
 
 test "a cell is narrow enough, and not needlessly so, at the extremes" {
   for absolute in [0.0, -0.0, tiny, 3.0 * tiny, F64.smallest_normal(), 1e-9, 1.0, 1e300, huge] {

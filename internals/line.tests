@@ -1,9 +1,7 @@
 import big { Integer }
 import random
+import ../tests/helpers { huge, infinity, tiny }
 
-const tiny = F64.from_bits(1)
-const huge = F64.max_value()
-const infinity = F64.infinity()
 const extremes = [-huge, -1e20, -1.0, -tiny, 0.0, tiny, 3.0 * tiny, 1e-300, 0.3, 1.0, 1e20, huge]
 
 // The model works in whole numbers of the smallest float, so nothing rounds or overflows.

@@ -1,21 +1,6 @@
 // A smaller budget only stops a search sooner. That compares two searches, which the claims don't.
-import crossing { Tolerance, find_float, find_int, unlimited }
-
-fn floats_tried(
-  f: fn(F64) -> F64,
-  from: F64,
-  to: F64,
-  tolerance: Tolerance,
-  budget: Int,
-) -> List<F64> {
-  var tried = List<F64>()
-  _ = find_float(x => {
-    tried.push(x)
-    f(x)
-  }, 0.0, from, to, tolerance, budget)
-
-  tried
-}
+import crossing { Tolerance, find_int, unlimited }
+import ./runs { FloatSearch }
 
 fn ints_tried(f: fn(Int) -> Int, from: Int, to: Int, budget: Int) -> List<Int> {
   var tried = List<Int>()
@@ -45,10 +30,12 @@ test "every budget gives the start of the same float search" {
   (from, to) = each((-2.0, 5.0), (300.0, -2.0))
   root = each(-1.999, 0.0, 0.3, 1.7, 4.0)
 
-  all = floats_tried(x => shape.at(x - root), from, to, tolerance, unlimited)
-  for budget in 3..=all.size + 1 {
-    expect floats_tried(x => shape.at(x - root), from, to, tolerance, budget)
-      == all.first_items(budget)
+  search = FloatSearch { from, to, tolerance }
+  all = search.run(x => shape.at(x - root), 0.0)
+  expect all.outcome is :answered(_)
+  for budget in 3..=all.tried.size + 1 {
+    run = FloatSearch { ..search, budget }.run(x => shape.at(x - root), 0.0)
+    expect run.outcome is :answered(_) and run.tried == all.tried.first_items(budget)
   }
 }
 

@@ -1,19 +1,14 @@
 // Compares the float search's evaluations with those of two plain methods, which share no code
 // with it.
-import crossing { Tolerance, find_float, find_float_best, float_evaluation_limit }
+import crossing { Tolerance, float_evaluation_limit }
 import random
 import ./helpers { is_narrow, wild, wild_tolerance }
+import ./runs { FloatSearch }
 
 fn calls_of_search(f: fn(F64) -> F64, from: F64, to: F64, tolerance: Tolerance) -> Int {
-  var calls = 0
-  answer = find_float(x => {
-    calls += 1
-    f(x)
-  }, 0.0, from, to, tolerance)
-
-  expect answer is not :out_of_budget(_)
-  expect calls <= float_evaluation_limit(from, to, tolerance)
-  calls
+  run = FloatSearch { from, to, tolerance }.run(f, 0.0)
+  expect run.answer() is not :out_of_budget(_)
+  run.tried.size
 }
 
 // Brent's procedure "zero", as he published it, with no forced steps.
@@ -186,13 +181,8 @@ test "a best point stays within that bound too, even where the limit is already 
 
   for index in 0..cells {
     root = from + (F64(index) + 0.1) * cell
-    var calls = 0
-    _ = find_float_best(x => {
-      calls += 1
-      (x - root).powi(9)
-    }, 0.0, from, to, tolerance)
-
-    expect calls <= bound
+    run = FloatSearch { from, to, tolerance }.run_for_best(x => (x - root).powi(9), 0.0)
+    expect run.outcome is :answered(_) and run.tried.size <= bound
   }
 }
 

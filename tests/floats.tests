@@ -1,22 +1,10 @@
-import crossing { Answer, Bracket, Point, Tolerance, find_float, float_evaluation_limit }
+import crossing { Bracket, Point, Tolerance, find_float, float_evaluation_limit }
 import random
-import ./helpers { is_narrow, wild, wild_tolerance }
-
-const tiny = F64.from_bits(1)
-const huge = F64.max_value()
-const infinity = F64.infinity()
-const full = Tolerance {}
+import ./helpers { Diverged, full, huge, infinity, is_narrow, tiny, wild, wild_tolerance }
+import ./runs { FloatSearch, ends }
 
 fn step(x: F64, jump: F64) -> F64 {
   if x < jump { -1.0 } else { 1.0 }
-}
-
-fn ends(answer: Answer<F64, F64>) -> (F64, F64) {
-  match answer {
-    :exact(x) => (x, x)
-    :narrowed(bracket) => (bracket.low(), bracket.high())
-    :out_of_budget(_) => panic("the search didn't finish")
-  }
 }
 
 test "a crossing is found to an absolute tolerance, in either direction" {
@@ -70,20 +58,14 @@ test "a hit at `from` is the answer, and `to` isn't evaluated" {
 
 test "a hit at any step ends the search, even on the last evaluation of the budget" {
   hit_call = each(3..=40)
-  var tried = List<F64>()
-  answer = find_float(
-    x => {
-      tried.push(x)
-      if tried.size == hit_call { 0.0 } else { step(x, 0.3) }
-    },
-    0.0,
-    -1.0,
-    4.0,
-    full,
-    budget: each(hit_call, 130),
-  )
+  search = FloatSearch { from: -1.0, to: 4.0, tolerance: full, budget: each(hit_call, 130) }
+  var calls = 0
+  run = search.run(x => {
+    calls += 1
+    if calls == hit_call { 0.0 } else { step(x, 0.3) }
+  }, 0.0)
 
-  expect tried.size == hit_call and answer == :exact(tried[hit_call - 1])
+  expect run.tried.size == hit_call and run.answer() == :exact(run.tried[hit_call - 1])
 }
 
 test "a coarse tolerance gives a bracket, even for a straight line" {
@@ -143,16 +125,15 @@ test "a NaN is reported with the place where it came up" {
 
 test "a NaN at any step is reported, and ends the search" {
   bad_call = each(1..=40)
-  var tried = List<F64>()
-  place = place_of_nan(x => {
-    tried.push(x)
-    if tried.size == bad_call { F64.nan() } else { step(x, 0.3) }
-  }, -1.0, 4.0)
+  var calls = 0
+  run = FloatSearch { from: -1.0, to: 4.0, tolerance: full }.run(x => {
+    calls += 1
+    if calls == bad_call { F64.nan() } else { step(x, 0.3) }
+  }, 0.0)
 
-  expect tried.size == bad_call and place == tried.last()
+  expect run.tried.size == bad_call
+  expect run.outcome == :failed(:nan_at_float(run.tried[bad_call - 1]))
 }
-
-type Diverged {}
 
 test "the function's own failure is passed on" {
   expect find_float(
@@ -181,12 +162,8 @@ test "a function with many crossings gets a true answer within its budget" (seed
   tolerance = wild_tolerance(edit rng, from, to)
   limit = float_evaluation_limit(from, to, tolerance)
   budget = each(limit, 3 + rng.below(limit))
-  var tried = List<F64>()
-  answer = find_float(x => {
-    tried.push(x)
-    noise(x, from, to, seed)
-  }, 0.0, from, to, tolerance, budget)
-
+  run = FloatSearch { from, to, tolerance, budget }.run(x => noise(x, from, to, seed), 0.0)
+  (tried, answer) = (run.tried, run.answer())
   expect tried.size <= min(budget, limit)
   expect tried.all(x => min(from, to) <= x <= max(from, to) and tried.count(y => y == x) == 1)
   match answer {

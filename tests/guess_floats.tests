@@ -1,72 +1,22 @@
 import crossing {
-  Answer, Problem, Tolerance, find_float, find_float_from_guess, float_evaluation_limit,
+  Tolerance, find_float, find_float_from_guess, float_evaluation_limit,
   float_guess_evaluation_limit, unlimited,
 }
 import random
-import ./helpers { is_narrow, wild, wild_tolerance }
-
-const huge = F64.max_value()
-const infinity = F64.infinity()
-const coarse = Tolerance { relative: 0.001 }
-const fine = Tolerance { absolute: 1e-9 }
-const full = Tolerance {}
-
-type Outcome = answered(Answer<F64, F64>) | failed(Problem)
-type Run { tried: List<F64>, outcome: Outcome }
-
-type Search {
-  from: F64,
-  to: F64,
-  tolerance: Tolerance = fine,
-  guess: F64,
-  step: F64 = 1.0,
-  budget: Int = unlimited,
+import ./helpers {
+  Diverged, coarse_relative, fine, full, huge, infinity, is_narrow, tiny, wild, wild_tolerance,
 }
-
-fn Search.run(self, f: fn(F64) -> F64, target: F64) -> Run {
-  var tried = List<F64>()
-  answer = find_float_from_guess(
-    x => {
-      tried.push(x)
-      f(x)
-    },
-    target,
-    @from,
-    @to,
-    @tolerance,
-    @guess,
-    @step,
-    @budget,
-  ) catch problem {
-    return Run { tried, outcome: :failed(problem) }
-  }
-
-  expect tried.size <= float_guess_evaluation_limit(@from, @to, @tolerance)
-  Run { tried, outcome: :answered(answer) }
-}
-
-fn Run.ends(self) -> (F64, F64) {
-  match @outcome {
-    :answered(:exact(x)) => (x, x)
-    :answered(:narrowed(bracket)) => (bracket.low(), bracket.high())
-    else => panic("the search didn't finish")
-  }
-}
+import ./runs { FloatSearch, Outcome, Run, ends }
 
 test "it widens on each side in turn, and narrows the first bracket" {
-  run = Search { from: 0.0, to: 1e9, guess: 10.0 }.run(x => x * x, 200.0)
+  run = FloatSearch { from: 0.0, to: 1e9, guess: 10.0 }.run(x => x * x, 200.0)
   expect run.tried[..8] == [10.0, 11.0, 9.0, 12.0, 8.0, 14.0, 6.0, 18.0]
   expect run.tried[8..].all(x => 14.0 < x < 18.0) and run.tried.size <= 16
-  (low, high) = run.ends()
+  (low, high) = ends(run.answer())
   expect low <= (200.0).sqrt() <= high and high - low <= 1e-9
 
-  var ordinary_calls = 0
-  _ = find_float(x => {
-    ordinary_calls += 1
-    x * x
-  }, 200.0, 0.0, 1e9, fine)
-
-  expect ordinary_calls == 50
+  ordinary = FloatSearch { from: 0.0, to: 1e9 }.run(x => x * x, 200.0)
+  expect ordinary.outcome is :answered(_) and ordinary.tried.size == 50
 }
 
 test "a budget that runs out gives the bracket if there is one, or else how far it got" {
@@ -76,24 +26,27 @@ test "a budget that runs out gives the bracket if there is one, or else how far 
     and bracket.high() == 18.0
 
   (from, to) = each((0.0, 1e9), (1e9, 0.0))
-  expect Search { from, to, guess: 10.0, budget: 5 }.run(x => x * x, 200.0).outcome
+  expect FloatSearch { from, to, guess: 10.0, budget: 5 }.run(x => x * x, 200.0).outcome
     == :failed(:still_widening_float(8.0, 12.0))
 }
 
 test "the endpoints needn't straddle the target, and the side toward `to` goes first" {
   sign = each(1.0, -1.0)
-  run = Search { from: -10.0 * sign, to: 10.0 * sign, guess: 0.0 }.run(x => x * x, 4.0)
+  run = FloatSearch { from: -10.0 * sign, to: 10.0 * sign, guess: 0.0 }.run(x => x * x, 4.0)
   expect run.tried == [0.0, sign, -sign, 2.0 * sign]
     and run.outcome == :answered(:exact(2.0 * sign))
   expect find_float(x => x * x, 4.0, -10.0 * sign, 10.0 * sign, fine) fails :both_above
 }
 
 test "a side stops at its endpoint, and the other goes on alone" {
-  run = Search { from: -5.0, to: 3.0, guess: 0.0, budget: each(8, unlimited) }.run(x => x * x, -1.0)
+  run = FloatSearch { from: -5.0, to: 3.0, guess: 0.0, budget: each(8, unlimited) }.run(
+    x => x * x,
+    -1.0,
+  )
   expect run.tried == [0.0, 1.0, -1.0, 2.0, -2.0, 3.0, -4.0, -5.0]
   expect run.outcome == :failed(:both_above)
 
-  alone = Search { from: 3.0, to: 3.0, guess: 3.0 }.run(x => x, 4.0)
+  alone = FloatSearch { from: 3.0, to: 3.0, guess: 3.0 }.run(x => x, 4.0)
   expect alone.tried == [3.0] and alone.outcome == :failed(:both_below)
 }
 
@@ -101,42 +54,48 @@ test "the endpoints may span every float" {
   expect find_float_from_guess(x => x, 1e300, -huge, huge, full, 0.0, 1e-300) == :exact(1e300)
   expect float_guess_evaluation_limit(-huge, huge, full) == 390
 
-  run = Search { from: -huge, to: huge, tolerance: full, guess: 1e20 }.run(x => x, 1.0001e20)
+  run = FloatSearch { from: -huge, to: huge, tolerance: full, guess: 1e20 }.run(x => x, 1.0001e20)
   expect run.outcome == :answered(:exact(1.0001e20)) and run.tried.count(x => x == 1e20) == 1
 }
 
 test "a point that rounds to one already tried is skipped" {
   // Floats are twice as far apart above 1 as below it.
   gap = F64.epsilon()
-  search = Search { from: 0.0, to: 2.0, tolerance: full, guess: 1.0, step: 0.3 * gap, budget: 5 }
+  search = FloatSearch {
+    from: 0.0,
+    to: 2.0,
+    tolerance: full,
+    guess: 1.0,
+    step: 0.3 * gap,
+    budget: 5,
+  }
+
   expect search.run(x => x, 9.0).tried
     == [1.0, 1.0 - gap / 2.0, 1.0 + gap, 1.0 - gap, 1.0 + 2.0 * gap]
 }
 
 test "a stride that's too long for a float still lands in the right place" {
-  expect Search { from: -huge, to: huge, guess: -1e308, step: 1e308 }.run(_ => 1.0, 0.0).tried
+  expect FloatSearch { from: -huge, to: huge, guess: -1e308, step: 1e308 }.run(_ => 1.0, 0.0).tried
     == [-1e308, 0.0, -huge, 1e308, huge]
 }
 
 test "a zero that equals an endpoint is evaluated as that endpoint" {
-  run = Search { from: -0.0, to: 1.0, guess: each(0.0, 1.0) }.run(x => 1.0 / x, 0.0)
-  expect run.ends().0 == 0.0 and run.tried.count(x => x == 0.0) == 1
-  expect Search { from: -0.0, to: 0.0, guess: each(0.0, -0.0) }.run(x => 1.0 / x, 0.0).outcome
+  run = FloatSearch { from: -0.0, to: 1.0, guess: each(0.0, 1.0) }.run(x => 1.0 / x, 0.0)
+  expect ends(run.answer()).0 == 0.0 and run.tried.count(x => x == 0.0) == 1
+  expect FloatSearch { from: -0.0, to: 0.0, guess: each(0.0, -0.0) }.run(x => 1.0 / x, 0.0).outcome
     == :answered(find_float(x => 1.0 / x, 0.0, -0.0, 0.0, fine))
 }
 
 test "a NaN is reported if the search meets it, and the endpoints can keep it out" {
-  search = Search { from: -100.0, to: 1000.0, guess: 1.0, step: 2.0 }
+  search = FloatSearch { from: -100.0, to: 1000.0, guess: 1.0, step: 2.0 }
   bad = search.run(x => x.sqrt(), 10.0)
   expect bad.tried == [1.0, 3.0, -1.0] and bad.outcome == :failed(:nan_at_float(-1.0))
 
-  good = Search { ..search, from: 0.0 }.run(x => x.sqrt(), 10.0)
+  good = FloatSearch { ..search, from: 0.0 }.run(x => x.sqrt(), 10.0)
   expect good.tried[..9] == [1.0, 3.0, 0.0, 5.0, 9.0, 17.0, 33.0, 65.0, 129.0]
-  (low, high) = good.ends()
+  (low, high) = ends(good.answer())
   expect low <= 100.0 <= high and high - low <= 1e-9
 }
-
-type Diverged {}
 
 test "the function's own failure is passed on, while it widens or narrows" {
   bad_call = each(1..=10)
@@ -149,33 +108,35 @@ test "the function's own failure is passed on, while it widens or narrows" {
   expect calls == bad_call
 }
 
-fn Search.refusal(self, target: F64 = 1.0) -> Outcome { @run(_ => panic("called"), target).outcome }
+fn refusal(search: FloatSearch, target: F64 = 1.0) -> Outcome<F64, F64> {
+  search.run(_ => panic("called"), target).outcome
+}
 
 test "bad arguments are refused before any call" {
-  good = Search { from: 0.0, to: 10.0, guess: 5.0 }
+  good = FloatSearch { from: 0.0, to: 10.0, guess: 5.0 }
   for guess in [11.0, -1.0, F64.nan()] {
-    expect Search { ..good, guess }.refusal() == :failed(:bad_guess)
+    expect refusal(FloatSearch { ..good, guess }) == :failed(:bad_guess)
   }
 
   for step in [0.0, -1.0, infinity, F64.nan()] {
-    expect Search { ..good, step }.refusal() == :failed(:bad_step)
+    expect refusal(FloatSearch { ..good, step }) == :failed(:bad_step)
   }
 
-  expect Search { ..good, budget: 2 }.refusal() == :failed(:budget_below(3))
-  expect Search { ..good, tolerance: Tolerance { absolute: 10.0 }, budget: 1 }.refusal()
+  expect refusal(FloatSearch { ..good, budget: 2 }) == :failed(:budget_below(3))
+  expect refusal(FloatSearch { ..good, tolerance: Tolerance { absolute: 10.0 }, budget: 1 })
     == :failed(:budget_below(2))
-  expect Search { ..good, to: infinity }.refusal() == :failed(:endpoint_not_finite)
-  expect Search { ..good, tolerance: Tolerance { relative: 5.0 } }.refusal()
+  expect refusal(FloatSearch { ..good, to: infinity }) == :failed(:endpoint_not_finite)
+  expect refusal(FloatSearch { ..good, tolerance: Tolerance { relative: 5.0 } })
     == :failed(:bad_tolerance)
-  expect good.refusal(target: F64.nan()) == :failed(:nan_target)
+  expect refusal(good, target: F64.nan()) == :failed(:nan_target)
 }
 
-fn wild_search(edit rng: random.Rng) -> Search {
+fn wild_search(edit rng: random.Rng) -> FloatSearch {
   scale = rng.below(2098) - 1073
   (from, to) = (wild(edit rng, scale), wild(edit rng, scale))
   guess = wild(edit rng, scale).clamp(min(from, to), max(from, to))
-  step = max(wild(edit rng, scale - rng.below(60)).abs(), F64.from_bits(1))
-  Search { from, to, tolerance: wild_tolerance(edit rng, from, to), guess, step }
+  step = max(wild(edit rng, scale - rng.below(60)).abs(), tiny)
+  FloatSearch { from, to, tolerance: wild_tolerance(edit rng, from, to), guess, step }
 }
 
 // Is mostly above 0, so that a search often has to widen for a while.
@@ -197,7 +158,7 @@ test "a function with many crossings gets a true answer, and a smaller budget th
   expect Set.of(all.map(x => x.bits())).size == all.size
 
   for budget in [limit, max(3, all.size), 3 + rng.below(all.size)] {
-    run = Search { ..search, budget }.run(x => noise(x, seed), 0.0)
+    run = FloatSearch { ..search, budget }.run(x => noise(x, seed), 0.0)
     expect run.tried == all.first_items(budget)
     match run.outcome {
       :answered(:exact(x)) => expect noise(x, seed) == 0.0 and run.tried.last() == x
@@ -224,32 +185,30 @@ test "a function with many crossings gets a true answer, and a smaller budget th
 test "it narrows just as an ordinary search of its first bracket would" {
   (from, to, near, far) = each((-100.0, 100.0, 0.0, 4.0), (100.0, -100.0, 4.0, 0.0))
   target = F64(each(1..64))
-  var tried = List<F64>()
-  answer = find_float(x => {
-    tried.push(x)
-    x * x * x
-  }, target, near, far, fine)
-
-  run = Search { from, to, guess: 0.0, step: 4.0 }.run(x => x * x * x, target)
-  expect run.outcome == :answered(answer) and run.tried.filter(x => 0.0 < x < 4.0) == tried[2..]
+  ordinary = FloatSearch { from: near, to: far }.run(x => x * x * x, target)
+  run = FloatSearch { from, to, guess: 0.0, step: 4.0 }.run(x => x * x * x, target)
+  expect run.answer() == ordinary.answer()
+  expect run.tried.filter(x => 0.0 < x < 4.0) == ordinary.tried[2..]
 }
 
 test "a step that's finer than the tolerance is lengthened" {
   tolerance = each(Tolerance { absolute: 0.5 }, Tolerance { relative: 0.125 })
-  search = Search { from: 0.0, to: 100.0, tolerance, guess: 8.0, step: 1e-300, budget: 5 }
+  search = FloatSearch { from: 0.0, to: 100.0, tolerance, guess: 8.0, step: 1e-300, budget: 5 }
   expect search.run(_ => 1.0, 0.0).tried == [8.0, 8.5, 7.5, 9.0, 7.0]
 }
 
 // The model: every point that widening tries, if it never meets the target.
-fn Search.widening(self) -> List<F64> {
-  room = 2 * float_evaluation_limit(@from, @to, @tolerance) + 1
-  var points: List<F64> = [@guess], doublings = 0
-  while not (points.has(@from) and points.has(@to)) {
-    for end in [@to, @from] {
-      x = @doubled(doublings, end)
+fn widening(search: FloatSearch) -> List<F64> {
+  (from, to) = (search.from, search.to)
+  guess = search.guess else panic("there's no guess")
+  room = 2 * float_evaluation_limit(from, to, search.tolerance) + 1
+  var points: List<F64> = [guess], doublings = 0
+  while not (points.has(from) and points.has(to)) {
+    for end in [to, from] {
+      x = doubled_point(search, guess, doublings, end)
       if points.has(x) or points.has(end) { continue }
 
-      unreached = [@to, @from].count(endpoint => not points.has(endpoint))
+      unreached = [to, from].count(endpoint => not points.has(endpoint))
       points.push(if room - points.size == unreached { end } else { x })
     }
 
@@ -260,36 +219,36 @@ fn Search.widening(self) -> List<F64> {
 }
 
 // Returns the point that's this many doublings of the step from the guess, stopping at `end`.
-fn Search.doubled(self, doublings: Int, end: F64) -> F64 {
-  least = max(@tolerance.absolute, @tolerance.relative * @guess.abs() / 2.0)
-  step = max(@step, least).copysign(end - @guess)
+fn doubled_point(search: FloatSearch, guess: F64, doublings: Int, end: F64) -> F64 {
+  least = max(search.tolerance.absolute, search.tolerance.relative * guess.abs() / 2.0)
+  step = max(search.step, least).copysign(end - guess)
   x = if step.ldexp(doublings).is_finite() {
-    @guess + step.ldexp(doublings)
+    guess + step.ldexp(doublings)
   } else {
-    2.0 * (@guess / 2.0 + step.ldexp(doublings - 1))
+    2.0 * (guess / 2.0 + step.ldexp(doublings - 1))
   }
 
-  x.clamp(min(@guess, end), max(@guess, end))
+  x.clamp(min(guess, end), max(guess, end))
 }
 
 test "it passes over no doubling, until the endpoints take the last of its room" (seed: u64) {
   var rng = random.new(seed)
   (from, to) = (-rng.float().ldexp(rng.below(300)), rng.float().ldexp(rng.below(300)))
-  search = Search {
+  search = FloatSearch {
     from,
     to,
-    tolerance: each(full, fine, coarse),
+    tolerance: each(full, fine, coarse_relative),
     guess: each(from, 0.0, min(to, 1.0)),
     step: 1.0 + rng.float(),
   }
 
-  expect search.run(_ => 1.0, 0.0).tried == search.widening()
+  expect search.run(_ => 1.0, 0.0).tried == widening(search)
 }
 
 test "it widens by the same rule at any scale" (seed: u64) {
   var rng = random.new(seed)
   search = wild_search(edit rng)
-  expect search.run(_ => 1.0, 0.0).tried == search.widening()
+  expect search.run(_ => 1.0, 0.0).tried == widening(search)
 }
 
 // Random endpoints are seldom on a doubling, or just where the room runs out.
@@ -297,8 +256,8 @@ test "it widens by the same rule wherever an endpoint falls among the doublings"
   step = each(1.0, 3.0)
   (near, far) = (each(1.0, -99_999.0), (step * each(1.0, 1.5)).ldexp(each(0..100)))
   (from, to) = each((near, far), (far, near))
-  search = Search { from, to, tolerance: Tolerance { relative: 0.01 }, guess: 1.0, step }
-  expect search.run(_ => 1.0, 0.0).tried == search.widening()
+  search = FloatSearch { from, to, tolerance: Tolerance { relative: 0.01 }, guess: 1.0, step }
+  expect search.run(_ => 1.0, 0.0).tried == widening(search)
 }
 
 // Returns a finite float that's at least as far from `guess` as `end` is, on the same side.
@@ -315,20 +274,20 @@ test "endpoints that it didn't evaluate can move further out, and nothing change
   (from, to) = (guess - reach * (1.0 + rng.float()), guess + reach * (1.0 + rng.float()))
   jump = guess + (reach * (rng.float() - 0.5)).ldexp(-rng.below(span + 1))
 
-  search = Search { from, to, tolerance: each(full, fine, coarse), guess, step }
+  search = FloatSearch { from, to, tolerance: each(full, fine, coarse_relative), guess, step }
   run = search.run(x => if x <= jump { -1.0 } else { 2.0 }, 0.0)
   if run.tried.has(from) or run.tried.has(to) { return }
 
   (outer_from, outer_to) = (further_out(edit rng, guess, from), further_out(edit rng, guess, to))
-  for ends in [(outer_from, to), (from, outer_to), (outer_from, outer_to)] {
-    wider = Search { ..search, from: ends.0, to: ends.1 }
+  for outer in [(outer_from, to), (from, outer_to), (outer_from, outer_to)] {
+    wider = FloatSearch { ..search, from: outer.0, to: outer.1 }
     expect wider.run(x => if x <= jump { -1.0 } else { 2.0 }, 0.0) == run
   }
 }
 
 test "when doubling has used its room, it goes straight to the endpoints" {
-  search = Search { from: -huge, to: huge, tolerance: coarse, guess: 0.0 }
-  expect float_guess_evaluation_limit(-huge, huge, coarse) == 144
+  search = FloatSearch { from: -huge, to: huge, tolerance: coarse_relative, guess: 0.0 }
+  expect float_guess_evaluation_limit(-huge, huge, coarse_relative) == 144
 
   var doubled: List<F64> = [0.0]
   for doublings in 0..=46 {
@@ -336,15 +295,15 @@ test "when doubling has used its room, it goes straight to the endpoints" {
   }
 
   expect search.run(x => x * x, -1.0)
-    == Run { tried: doubled + [huge, -huge], outcome: :failed(:both_above) }
+    == Run<F64, F64> { tried: doubled + [huge, -huge], outcome: :failed(:both_above) }
 
   reach = (1.0).ldexp(46)
-  expect Search { ..search, budget: 95 }.run(x => x * x, -1.0).outcome
+  expect FloatSearch { ..search, budget: 95 }.run(x => x * x, -1.0).outcome
     == :failed(:still_widening_float(-reach, reach))
 
   far = search.run(x => x, 1e20)
   expect far.tried[..96] == doubled + [huge] and far.tried[96..].all(x => reach < x < huge)
-  expect far.outcome == :answered(find_float(x => x, 1e20, reach, huge, coarse))
+  expect far.outcome == :answered(find_float(x => x, 1e20, reach, huge, coarse_relative))
 
   // The README warns of this.
   expect search.run(x => logistic(x / 1e14), 0.9).outcome == :failed(:nan_at_float(huge))
@@ -352,7 +311,7 @@ test "when doubling has used its room, it goes straight to the endpoints" {
 
 test "a crossing beyond the reach of doubling is found from an endpoint" {
   target = each(1e-200, 1.0, -1.0, 1e200)
-  search = Search { from: -huge, to: huge, tolerance: full, guess: 0.0, step: 1e-300 }
+  search = FloatSearch { from: -huge, to: huge, tolerance: full, guess: 0.0, step: 1e-300 }
   run = search.run(x => x, target)
   expect run.outcome == :answered(:exact(target)) and run.tried.has(huge.copysign(target))
 }
@@ -360,9 +319,9 @@ test "a crossing beyond the reach of doubling is found from an endpoint" {
 test "the longest widening leaves enough for the hardest narrowing, and for a best point" {
   tolerance = each(full, fine, Tolerance { relative: 1e-3 }, Tolerance { relative: 1.0 })
   jump = each(-huge, -1e305, 1e305, huge.nextafter(0.0))
-  search = Search { from: -huge, to: huge, tolerance, guess: 0.0, step: F64.from_bits(1) }
+  search = FloatSearch { from: -huge, to: huge, tolerance, guess: 0.0, step: tiny }
   run = search.run(x => if x <= jump { -1.0 } else { 1.0 }, 0.0)
-  (low, high) = run.ends()
+  (low, high) = ends(run.answer())
   expect low <= jump < high and is_narrow(low, high, tolerance)
   expect run.tried.size < float_guess_evaluation_limit(-huge, huge, tolerance)
 }
@@ -372,7 +331,7 @@ test "a guess costs more the further off it is" {
   (error, average) = each((0.1, 7), (10.0, 17), (1e3, 36), (1e6, 73))
   var calls = 0
   for target in 1..=1000 {
-    search = Search { from: 0.0, to: 1e9, guess: F64(target).sqrt() + error }
+    search = FloatSearch { from: 0.0, to: 1e9, guess: F64(target).sqrt() + error }
     calls += search.run(x => x * x, F64(target)).tried.size
   }
 
@@ -393,26 +352,27 @@ test "endpoints that are already close enough leave nothing to narrow" (seed: u6
   if from == to or to == 0.0 or not is_narrow(low, high, tolerance) { return }
 
   jump = each(low, guess.clamp(low, high.nextafter(low)), high.nextafter(low))
-  search = Search { from, to, tolerance, guess, step: F64.from_bits(1) }
+  search = FloatSearch { from, to, tolerance, guess, step: tiny }
   run = search.run(x => if x <= jump { -1.0 } else { 1.0 }, 0.0)
-  (below, above) = run.ends()
+  (below, above) = ends(run.answer())
   expect below <= jump < above and run.tried.size <= 6
 }
 
 fn logistic(x: F64) -> F64 { x.exp() / (1.0 + x.exp()) }
 
-// The search narrows to these ends at this cost, by the same points as from -1e12 to 1e12.
+// The search narrows to this bracket at this cost, by the same points as from -1e12 to 1e12.
 fn expect_across_every_float(
   f: fn(F64) -> F64,
   target: F64,
   guess: F64,
-  ends: (F64, F64),
+  bracket: (F64, F64),
   cost: Int,
 ) {
-  run = Search { from: -huge, to: huge, tolerance: coarse, guess }.run(f, target)
+  run = FloatSearch { from: -huge, to: huge, tolerance: coarse_relative, guess }.run(f, target)
   expect run.outcome is :answered(:narrowed(_))
-  expect run.ends() == ends and run.tried.size == cost
-  expect run == Search { from: -1e12, to: 1e12, tolerance: coarse, guess }.run(f, target)
+  expect ends(run.answer()) == bracket and run.tried.size == cost
+  expect run
+    == FloatSearch { from: -1e12, to: 1e12, tolerance: coarse_relative, guess }.run(f, target)
 }
 
 test "endpoints that span every float don't lose a pair of crossings" {
@@ -431,8 +391,11 @@ test "a doubling that there's room for isn't skipped" {
   (from, to, tolerance) = (-99_999.0, (3.0).ldexp(63), Tolerance { relative: 0.01 })
   expect float_guess_evaluation_limit(from, to, tolerance) == 120
 
-  run = Search { from, to, tolerance, guess: 1.0, step: 3.0 }.run(x => (x - 2e7) * (x - 3e7), 0.0)
+  run = FloatSearch { from, to, tolerance, guess: 1.0, step: 3.0 }.run(
+    x => (x - 2e7) * (x - 3e7),
+    0.0,
+  )
   expect run.tried.find(12_582_913.0) is some(at) and run.tried[at + 1] == 25_165_825.0
   expect run.outcome is :answered(:narrowed(_))
-  expect run.ends() == (19_922_944.0, 20_054_016.0) and run.tried.size == 48
+  expect ends(run.answer()) == (19_922_944.0, 20_054_016.0) and run.tried.size == 48
 }

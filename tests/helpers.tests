@@ -1,5 +1,18 @@
+// The constants, random inputs and tolerance rule that the tests share. runs.tests runs a search.
 import crossing { Tolerance }
 import random
+
+pub const tiny = F64.from_bits(1)
+pub const huge = F64.max_value()
+pub const infinity = F64.infinity()
+
+pub const full = Tolerance {}
+pub const fine = Tolerance { absolute: 1e-9 }
+pub const coarse_absolute = Tolerance { absolute: 0.25 }
+pub const coarse_relative = Tolerance { relative: 0.001 }
+
+// A failure of the user's own function.
+pub data Diverged {}
 
 // Returns a float of either sign, whose exponent is near `scale` half of the time.
 pub fn wild(edit rng: random.Rng, scale: Int) -> F64 {
@@ -19,5 +32,5 @@ pub fn wild_tolerance(edit rng: random.Rng, from: F64, to: F64) -> Tolerance {
 pub fn is_narrow(low: F64, high: F64, tolerance: Tolerance) -> Bool {
   from_zero = max(0.0, max(low, -high))
   high - low <= max(tolerance.absolute, tolerance.relative * from_zero)
-    or low.nextafter(F64.infinity()) >= high
+    or low.nextafter(infinity) >= high
 }
