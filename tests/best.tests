@@ -13,10 +13,8 @@ fn payment(yearly_rate: F64) -> F64 {
 }
 
 test "one more evaluation brings a loan's payment within a hundredth of a cent" {
-  run = FloatSearch { ..unit, tolerance: Tolerance { absolute: 0.0001 } }.run_for_best(
-    payment,
-    1500.0,
-  )
+  search = FloatSearch { ..unit, tolerance: Tolerance { absolute: 0.0001 } }
+  run = search.run_for_best(payment, 1500.0)
   expect ends(run.answer()) == (0.06005859375, 0.06011962890625) and run.tried.size == 8
   best = try run.best
   expect (best.x - 0.0600698988).abs() < 5e-11 and (best.value - 1499.99998).abs() < 5e-6
@@ -80,10 +78,8 @@ test "finite values have a line, however far apart they are" {
 }
 
 test "a new point that rounds to an end isn't evaluated again" {
-  run = FloatSearch { ..unit, from: 0.25, to: 0.5 }.run_for_best(
-    x => if x < 0.3 { -1e-30 } else { 1.0 },
-    0.0,
-  )
+  search = FloatSearch { ..unit, from: 0.25, to: 0.5 }
+  run = search.run_for_best(x => if x < 0.3 { -1e-30 } else { 1.0 }, 0.0)
   expect run.tried == [0.25, 0.5] and run.best?.x == 0.25
 }
 
@@ -104,10 +100,8 @@ test "the limit has room for the new point, even if the search takes all of its 
   expect float_best_evaluation_limit(-1.0, 4.0, tolerance) == limit
   expect float_evaluation_limit(-1.0, 4.0, tolerance) == limit - 1
 
-  run = FloatSearch { from: -1.0, to: 4.0, tolerance, budget: limit }.run_for_best(
-    x => (x - 0.3).powi(9),
-    0.0,
-  )
+  search = FloatSearch { from: -1.0, to: 4.0, tolerance, budget: limit }
+  run = search.run_for_best(x => (x - 0.3).powi(9), 0.0)
   expect run.outcome is :answered(_) and run.tried.size == limit
 }
 

@@ -1,16 +1,6 @@
 // A smaller budget only stops a search sooner. That compares two searches, which the claims don't.
-import crossing { Tolerance, find_int, unlimited }
-import ./runs { FloatSearch }
-
-fn ints_tried(f: fn(Int) -> Int, from: Int, to: Int, budget: Int) -> List<Int> {
-  var tried = List<Int>()
-  _ = find_int(x => {
-    tried.push(x)
-    f(x)
-  }, 0, from, to, budget)
-
-  tried
-}
+import crossing { Tolerance }
+import ./runs { FloatSearch, IntSearch }
 
 // Between them, these make the search interpolate, bisect by choice and bisect by force.
 type Shape = smooth | flat | jump | wavy
@@ -41,9 +31,10 @@ test "every budget gives the start of the same float search" {
 
 test "every budget gives the start of the same integer search" (from: Int, to: Int, other: Int) {
   root = other.clamp(min(from, to), max(from, to))
-  all = ints_tried(x => Int(x > root) - Int(x < root), from, to, unlimited)
-  for budget in 3..=all.size + 1 {
-    expect ints_tried(x => Int(x > root) - Int(x < root), from, to, budget)
-      == all.first_items(budget)
+  all = IntSearch { from, to }.run(x => Int(x > root) - Int(x < root), 0)
+  expect all.outcome is :answered(_)
+  for budget in 3..=all.tried.size + 1 {
+    run = IntSearch { from, to, budget }.run(x => Int(x > root) - Int(x < root), 0)
+    expect run.outcome is :answered(_) and run.tried == all.tried.first_items(budget)
   }
 }

@@ -1,39 +1,7 @@
-import crossing {
-  Answer, Problem, find_int, find_int_from_guess, int_evaluation_limit, int_guess_evaluation_limit,
-  unlimited,
-}
+import crossing { find_int_from_guess, int_evaluation_limit, int_guess_evaluation_limit }
 import random
-
-const lowest = Int.min_value()
-const highest = Int.max_value()
-
-type Outcome = answered(Answer<Int, Int>) | failed(Problem)
-type Run { tried: List<Int>, outcome: Outcome }
-type Search { from: Int, to: Int, guess: Int, step: Int = 1, budget: Int = unlimited }
-
-fn Search.run(self, f: fn(Int) -> Int, target: Int) -> Run {
-  var tried = List<Int>()
-  answer = find_int_from_guess(
-    x => {
-      tried.push(x)
-      f(x)
-    },
-    target,
-    @from,
-    @to,
-    @guess,
-    @step,
-    @budget,
-  ) catch problem {
-    return Run { tried, outcome: :failed(problem) }
-  }
-
-  Run { tried, outcome: :answered(answer) }
-}
-
-fn ordinary(f: fn(Int) -> Int, target: Int, from: Int, to: Int) -> Outcome {
-  :answered(find_int(f, target, from, to) catch problem { return :failed(problem) })
-}
+import ./helpers { Diverged, highest, lowest }
+import ./runs { IntSearch }
 
 test "a run of hits gives the one that's nearest to `from`, whatever the guess" {
   guess = each(0, 40, 45, 49, 1000)
@@ -42,7 +10,7 @@ test "a run of hits gives the one that's nearest to `from`, whatever the guess" 
 }
 
 test "after a hit at the guess, it only widens toward `from`" {
-  search = Search { from: 0, to: 1000, guess: 45 }
+  search = IntSearch { from: 0, to: 1000, guess: 45 }
   expect search.run(n => n / 10, 4).tried == [45, 44, 43, 41, 37, 39, 40]
   expect find_int_from_guess(n => n / 10, 4, 0, 1000, 45, budget: 4) fails :still_widening_int(
     41,
@@ -51,9 +19,9 @@ test "after a hit at the guess, it only widens toward `from`" {
 }
 
 test "a hit on the `from` side stops the other side, and one on the `to` side starts narrowing" {
-  expect Search { from: 0, to: 1000, guess: 51 }.run(n => n / 10, 4).tried
+  expect IntSearch { from: 0, to: 1000, guess: 51 }.run(n => n / 10, 4).tried
     == [51, 52, 50, 53, 49, 47, 43, 35, 39, 41, 40]
-  expect Search { from: 0, to: 1000, guess: 37 }.run(n => n / 10, 4).tried
+  expect IntSearch { from: 0, to: 1000, guess: 37 }.run(n => n / 10, 4).tried
     == [37, 38, 36, 39, 35, 41, 40]
   expect find_int_from_guess(n => n / 10, 4, 0, 1000, 51, budget: 6) fails :still_widening_int(
     47,
@@ -62,7 +30,7 @@ test "a hit on the `from` side stops the other side, and one on the `to` side st
 }
 
 test "a side stops at its endpoint, and the other goes on alone" {
-  run = Search { from: -20, to: 5, guess: 0, step: 3, budget: 7 }.run(n => n * n, -1)
+  run = IntSearch { from: -20, to: 5, guess: 0, step: 3, budget: 7 }.run(n => n * n, -1)
   expect run.tried == [0, 3, -3, 5, -6, -12, -20] and run.outcome == :failed(:both_above)
   expect find_int_from_guess(n => n, 9, 3, 3, 3) fails :both_below
   expect find_int_from_guess(n => n, 3, 3, 3, 3) == :exact(3)
@@ -74,7 +42,7 @@ test "the endpoints needn't straddle the target" {
 }
 
 test "the endpoints may span every Int" {
-  near = Search { from: lowest, to: highest, guess: 1_000_000 }.run(n => n, 1_000_005)
+  near = IntSearch { from: lowest, to: highest, guess: 1_000_000 }.run(n => n, 1_000_005)
   expect near.outcome == :answered(:exact(1_000_005)) and near.tried.size == 10
   expect find_int_from_guess(n => n, lowest, lowest, highest, highest) == :exact(lowest)
   expect find_int_from_guess(n => n, highest, lowest, highest, lowest, highest) == :exact(highest)
@@ -90,8 +58,6 @@ test "bad arguments are refused before any call" {
   expect find_int_from_guess(_ => panic("called"), F64.nan(), 0, 10, 5) fails :nan_target
 }
 
-type Unmeasurable {}
-
 test "a NaN or a failure ends the search, while it widens or narrows" {
   bad = each(10, 11, 9, 18, 16)
   expect find_int_from_guess(
@@ -102,12 +68,12 @@ test "a NaN or a failure ends the search, while it widens or narrows" {
     10,
   ) fails :nan_at_int(bad)
   expect find_int_from_guess(
-    n => if n == bad { fail Unmeasurable {} } else { n },
+    n => if n == bad { fail Diverged {} } else { n },
     17,
     0,
     99,
     10,
-  ) fails Unmeasurable {}
+  ) fails Diverged {}
 }
 
 test "values can be Bools or text" {
@@ -130,8 +96,9 @@ test "a monotone function gives the ordinary answer from any guess" (
   (from, to) = each((0, values.size - 1), (values.size - 1, 0))
   var rng = random.new(seed)
   for target in -1..=5 {
-    search = Search { from, to, guess: rng.below(values.size), step: 1 + rng.below(4) }
-    expect search.run(x => values[x], target).outcome == ordinary(x => values[x], target, from, to)
+    search = IntSearch { from, to, guess: rng.below(values.size), step: 1 + rng.below(4) }
+    ordinary = IntSearch { from, to }.run(x => values[x], target)
+    expect search.run(x => values[x], target).outcome == ordinary.outcome
   }
 }
 
@@ -141,10 +108,10 @@ fn wild_int(edit rng: random.Rng) -> Int {
   if rng.below(2) == 0 { size } else { -1 - size }
 }
 
-fn wild_search(edit rng: random.Rng) -> Search {
+fn wild_search(edit rng: random.Rng) -> IntSearch {
   (a, b, c) = (wild_int(edit rng), wild_int(edit rng), wild_int(edit rng))
   step = if rng.below(2) == 0 { 1 } else { max(1, wild_int(edit rng)) }
-  Search { from: a, to: b, guess: c.clamp(min(a, b), max(a, b)), step }
+  IntSearch { from: a, to: b, guess: c.clamp(min(a, b), max(a, b)), step }
 }
 
 test "a monotone function gives the ordinary answer anywhere in the range" (seed: u64) {
@@ -152,7 +119,8 @@ test "a monotone function gives the ordinary answer anywhere in the range" (seed
   search = wild_search(edit rng)
   (low, high) = (wild_int(edit rng), wild_int(edit rng))
   run = search.run(x => Int(x >= low) + Int(x > high), 1)
-  expect run.outcome == ordinary(x => Int(x >= low) + Int(x > high), 1, search.from, search.to)
+  ordinary = IntSearch { ..search, guess: none }.run(x => Int(x >= low) + Int(x > high), 1)
+  expect run.outcome == ordinary.outcome
   expect run.tried.size <= int_guess_evaluation_limit(search.from, search.to)
 }
 
@@ -173,7 +141,7 @@ test "a function with many crossings gets a true answer, and every budget the st
   expect all.all(x => min(from, to) <= x <= max(from, to)) and Set.of(all).size == all.size
 
   for budget in 3..=all.size + 1 {
-    run = Search { ..search, budget }.run(x => noise(x, seed), 0)
+    run = IntSearch { ..search, budget }.run(x => noise(x, seed), 0)
     expect run.tried == all.first_items(budget)
     match run.outcome {
       :answered(:exact(x)) => expect noise(x, seed) == 0 and budget >= all.size
@@ -204,6 +172,6 @@ test "endpoints that it didn't evaluate can move further out, and nothing change
   if run.tried.has(search.from) or run.tried.has(search.to) { return }
 
   (from, to) = if search.from < search.to { (lowest, highest) } else { (highest, lowest) }
-  wider = Search { ..search, from: each(search.from, from), to: each(search.to, to) }
+  wider = IntSearch { ..search, from: each(search.from, from), to: each(search.to, to) }
   expect wider.run(x => noise(x, seed), 0) == run
 }

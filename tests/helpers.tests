@@ -2,6 +2,9 @@
 import crossing { Tolerance }
 import random
 
+pub const lowest = Int.min_value()
+pub const highest = Int.max_value()
+
 pub const tiny = F64.from_bits(1)
 pub const huge = F64.max_value()
 pub const infinity = F64.infinity()

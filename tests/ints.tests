@@ -1,8 +1,7 @@
 import crossing { Answer, Bracket, Point, find_int, int_evaluation_limit }
 import random
-
-const lowest = Int.min_value()
-const highest = Int.max_value()
+import ./helpers { highest, lowest }
+import ./runs { IntSearch }
 
 fn between<Y>(take below: (Int, Y), take above: (Int, Y)) -> Bracket<Int, Y> {
   Bracket {
@@ -67,16 +66,14 @@ test "a NaN is reported with the place where it came up" {
 
 test "a NaN at any step is reported, and ends the search" {
   bad_call = each(1..=66)
-  var tried = List<Int>()
-  _ = find_int(x => {
-    tried.push(x)
-    if tried.size == bad_call { F64.nan() } else { F64(x) }
-  }, -0.5, lowest, highest) catch :nan_at_int(x) {
-    expect tried.size == bad_call and x == tried[bad_call - 1]
-    return
-  }
+  var calls = 0
+  run = IntSearch { from: lowest, to: highest }.run(x => {
+    calls += 1
+    if calls == bad_call { F64.nan() } else { F64(x) }
+  }, -0.5)
 
-  panic("the NaN wasn't reported")
+  expect run.tried.size == bad_call
+  expect run.outcome == :failed(:nan_at_int(run.tried[bad_call - 1]))
 }
 
 test "a NaN target is refused before any call" {
@@ -143,13 +140,9 @@ test "some function needs the whole limit, and none needs more" {
   width = each(1..70)
   var worst = 0
   for jump in 1..=width {
-    var calls = 0
-    _ = find_int(x => {
-      calls += 1
-      x >= jump
-    }, true, 0, width)
-
-    worst = max(worst, calls)
+    run = IntSearch { from: 0, to: width }.run(x => x >= jump, true)
+    expect run.outcome is :answered(_)
+    worst = max(worst, run.tried.size)
   }
 
   expect worst == int_evaluation_limit(0, width)
@@ -177,12 +170,8 @@ test "a function with many crossings gets a true answer within its budget" (
 ) {
   if from == to { return }
 
-  var tried = List<Int>()
-  answer = find_int(x => {
-    tried.push(x)
-    noise(x, from, to, seed)
-  }, 0, from, to, budget)
-
+  run = IntSearch { from, to, budget }.run(x => noise(x, from, to, seed), 0)
+  (tried, answer) = (run.tried, run.answer())
   limit = int_evaluation_limit(from, to)
   expect tried.size <= min(budget, limit)
   expect tried.all(x => min(from, to) <= x <= max(from, to) and tried.count(n => n == x) == 1)

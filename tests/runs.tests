@@ -1,8 +1,8 @@
 // Runs any of the searches, and records the points that it tries.
 import crossing {
   Answer, Estimate, Point, Problem, Tolerance, find_float, find_float_best,
-  find_float_best_from_guess, find_float_from_guess, float_best_evaluation_limit,
-  float_evaluation_limit, float_guess_evaluation_limit, unlimited,
+  find_float_best_from_guess, find_float_from_guess, find_int, find_int_from_guess,
+  float_best_evaluation_limit, float_evaluation_limit, float_guess_evaluation_limit, unlimited,
 }
 import ./helpers { fine }
 
@@ -31,6 +31,29 @@ pub fn ends(answer: Answer<F64, F64>) -> (F64, F64) {
 fn record<X: Plain, Y>(edit tried: List<X>, f: fn(X) -> Y, x: X) -> Y {
   tried.push(x)
   f(x)
+}
+
+// It's an ordinary search unless it has a guess.
+pub data IntSearch {
+  from: Int,
+  to: Int,
+  guess: Int? = none,
+  step: Int = 1,
+  budget: Int = unlimited,
+}
+
+pub fn IntSearch.run<Y: Ordered + Plain>(self, f: fn(Int) -> Y, target: Y) -> Run<Int, Y> {
+  var tried = List<Int>()
+  answer = @find(x => record(edit tried, f, x), target) catch problem {
+    return Run { tried, outcome: :failed(problem) }
+  }
+
+  Run { tried, outcome: :answered(answer) }
+}
+
+fn IntSearch.find<Y: Ordered + Plain>(self, f: fn(Int) -> Y, target: Y) -> Answer<Int, Y> {
+  guess = @guess else return find_int(f, target, @from, @to, @budget)
+  find_int_from_guess(f, target, @from, @to, guess, @step, @budget)
 }
 
 // It's an ordinary search unless it has a guess.
