@@ -1,12 +1,22 @@
+// The float search from a guess. widening_model.tests and widening_reach.tests say more about the
+// points that it tries.
 import crossing {
   Tolerance, find_float, find_float_from_guess, float_evaluation_limit,
   float_guess_evaluation_limit, unlimited,
 }
 import random
-import ./helpers {
-  Diverged, coarse_relative, fine, full, huge, infinity, is_narrow, tiny, wild, wild_tolerance,
+import ./helpers { Diverged, fine, full, huge, infinity, is_narrow, tiny, wild }
+import ./runs { FloatSearch, Outcome, ends, wild_guess_search }
+
+fn refusal(search: FloatSearch, target: F64 = 1.0) -> Outcome<F64, F64> {
+  search.run(_ => panic("called"), target).outcome
 }
-import ./runs { FloatSearch, Outcome, Run, ends }
+
+// Is mostly above 0, so that a search often has to widen for a while.
+fn noise(x: F64, seed: u64) -> F64 {
+  var rng = random.new(seed ^ x.bits())
+  if rng.below(1 << Int(seed % 10)) == 0 { F64(rng.below(41) - 20) } else { 1.0 + rng.float() }
+}
 
 test "it widens on each side in turn, and narrows the first bracket" {
   run = FloatSearch { from: 0.0, to: 1e9, guess: 10.0 }.run(x => x * x, 200.0)
@@ -108,10 +118,6 @@ test "the function's own failure is passed on, while it widens or narrows" {
   expect calls == bad_call
 }
 
-fn refusal(search: FloatSearch, target: F64 = 1.0) -> Outcome<F64, F64> {
-  search.run(_ => panic("called"), target).outcome
-}
-
 test "bad arguments are refused before any call" {
   good = FloatSearch { from: 0.0, to: 10.0, guess: 5.0 }
   for guess in [11.0, -1.0, F64.nan()] {
@@ -131,25 +137,11 @@ test "bad arguments are refused before any call" {
   expect refusal(good, target: F64.nan()) == :failed(:nan_target)
 }
 
-fn wild_search(edit rng: random.Rng) -> FloatSearch {
-  scale = rng.below(2098) - 1073
-  (from, to) = (wild(edit rng, scale), wild(edit rng, scale))
-  guess = wild(edit rng, scale).clamp(min(from, to), max(from, to))
-  step = max(wild(edit rng, scale - rng.below(60)).abs(), tiny)
-  FloatSearch { from, to, tolerance: wild_tolerance(edit rng, from, to), guess, step }
-}
-
-// Is mostly above 0, so that a search often has to widen for a while.
-fn noise(x: F64, seed: u64) -> F64 {
-  var rng = random.new(seed ^ x.bits())
-  if rng.below(1 << Int(seed % 10)) == 0 { F64(rng.below(41) - 20) } else { 1.0 + rng.float() }
-}
-
 test "a function with many crossings gets a true answer, and a smaller budget the start of it" (
   seed: u64,
 ) {
   var rng = random.new(seed)
-  search = wild_search(edit rng)
+  search = wild_guess_search(edit rng)
   (from, to, tolerance) = (search.from, search.to, search.tolerance)
   all = search.run(x => noise(x, seed), 0.0).tried
   limit = float_guess_evaluation_limit(from, to, tolerance)
@@ -197,135 +189,6 @@ test "a step that's finer than the tolerance is lengthened" {
   expect search.run(_ => 1.0, 0.0).tried == [8.0, 8.5, 7.5, 9.0, 7.0]
 }
 
-// The model: every point that widening tries, if it never meets the target.
-fn widening(search: FloatSearch) -> List<F64> {
-  (from, to) = (search.from, search.to)
-  guess = search.guess else panic("there's no guess")
-  room = 2 * float_evaluation_limit(from, to, search.tolerance) + 1
-  var points: List<F64> = [guess], doublings = 0
-  while not (points.has(from) and points.has(to)) {
-    for end in [to, from] {
-      x = doubled_point(search, guess, doublings, end)
-      if points.has(x) or points.has(end) { continue }
-
-      unreached = [to, from].count(endpoint => not points.has(endpoint))
-      points.push(if room - points.size == unreached { end } else { x })
-    }
-
-    doublings += 1
-  }
-
-  points
-}
-
-// Returns the point that's this many doublings of the step from the guess, stopping at `end`.
-fn doubled_point(search: FloatSearch, guess: F64, doublings: Int, end: F64) -> F64 {
-  least = max(search.tolerance.absolute, search.tolerance.relative * guess.abs() / 2.0)
-  step = max(search.step, least).copysign(end - guess)
-  x = if step.ldexp(doublings).is_finite() {
-    guess + step.ldexp(doublings)
-  } else {
-    2.0 * (guess / 2.0 + step.ldexp(doublings - 1))
-  }
-
-  x.clamp(min(guess, end), max(guess, end))
-}
-
-test "it passes over no doubling, until the endpoints take the last of its room" (seed: u64) {
-  var rng = random.new(seed)
-  (from, to) = (-rng.float().ldexp(rng.below(300)), rng.float().ldexp(rng.below(300)))
-  search = FloatSearch {
-    from,
-    to,
-    tolerance: each(full, fine, coarse_relative),
-    guess: each(from, 0.0, min(to, 1.0)),
-    step: 1.0 + rng.float(),
-  }
-
-  expect search.run(_ => 1.0, 0.0).tried == widening(search)
-}
-
-test "it widens by the same rule at any scale" (seed: u64) {
-  var rng = random.new(seed)
-  search = wild_search(edit rng)
-  expect search.run(_ => 1.0, 0.0).tried == widening(search)
-}
-
-// Random endpoints are seldom on a doubling, or just where the room runs out.
-test "it widens by the same rule wherever an endpoint falls among the doublings" {
-  step = each(1.0, 3.0)
-  (near, far) = (each(1.0, -99_999.0), (step * each(1.0, 1.5)).ldexp(each(0..100)))
-  (from, to) = each((near, far), (far, near))
-  search = FloatSearch { from, to, tolerance: Tolerance { relative: 0.01 }, guess: 1.0, step }
-  expect search.run(_ => 1.0, 0.0).tried == widening(search)
-}
-
-// Returns a finite float that's at least as far from `guess` as `end` is, on the same side.
-fn further_out(edit rng: random.Rng, guess: F64, end: F64) -> F64 {
-  (end + wild(edit rng, 1023).copysign(end - guess)).clamp(-huge, huge)
-}
-
-test "endpoints that it didn't evaluate can move further out, and nothing changes" (seed: u64) {
-  var rng = random.new(seed)
-  step = (1.0 + rng.float()).ldexp(rng.below(1800) - 1000)
-  guess = each(0.0, (step * (rng.float() - 0.5)).ldexp(rng.below(60)))
-  span = rng.below(140)
-  reach = each(step, -step).ldexp(span)
-  (from, to) = (guess - reach * (1.0 + rng.float()), guess + reach * (1.0 + rng.float()))
-  jump = guess + (reach * (rng.float() - 0.5)).ldexp(-rng.below(span + 1))
-
-  search = FloatSearch { from, to, tolerance: each(full, fine, coarse_relative), guess, step }
-  run = search.run(x => if x <= jump { -1.0 } else { 2.0 }, 0.0)
-  if run.tried.has(from) or run.tried.has(to) { return }
-
-  (outer_from, outer_to) = (further_out(edit rng, guess, from), further_out(edit rng, guess, to))
-  for outer in [(outer_from, to), (from, outer_to), (outer_from, outer_to)] {
-    wider = FloatSearch { ..search, from: outer.0, to: outer.1 }
-    expect wider.run(x => if x <= jump { -1.0 } else { 2.0 }, 0.0) == run
-  }
-}
-
-test "when doubling has used its room, it goes straight to the endpoints" {
-  search = FloatSearch { from: -huge, to: huge, tolerance: coarse_relative, guess: 0.0 }
-  expect float_guess_evaluation_limit(-huge, huge, coarse_relative) == 144
-
-  var doubled: List<F64> = [0.0]
-  for doublings in 0..=46 {
-    doubled.extend([(1.0).ldexp(doublings), (-1.0).ldexp(doublings)])
-  }
-
-  expect search.run(x => x * x, -1.0)
-    == Run<F64, F64> { tried: doubled + [huge, -huge], outcome: :failed(:both_above) }
-
-  reach = (1.0).ldexp(46)
-  expect FloatSearch { ..search, budget: 95 }.run(x => x * x, -1.0).outcome
-    == :failed(:still_widening_float(-reach, reach))
-
-  far = search.run(x => x, 1e20)
-  expect far.tried[..96] == doubled + [huge] and far.tried[96..].all(x => reach < x < huge)
-  expect far.outcome == :answered(find_float(x => x, 1e20, reach, huge, coarse_relative))
-
-  // The README warns of this.
-  expect search.run(x => logistic(x / 1e14), 0.9).outcome == :failed(:nan_at_float(huge))
-}
-
-test "a crossing beyond the reach of doubling is found from an endpoint" {
-  target = each(1e-200, 1.0, -1.0, 1e200)
-  search = FloatSearch { from: -huge, to: huge, tolerance: full, guess: 0.0, step: 1e-300 }
-  run = search.run(x => x, target)
-  expect run.outcome == :answered(:exact(target)) and run.tried.has(huge.copysign(target))
-}
-
-test "the longest widening leaves enough for the hardest narrowing, and for a best point" {
-  tolerance = each(full, fine, Tolerance { relative: 1e-3 }, Tolerance { relative: 1.0 })
-  jump = each(-huge, -1e305, 1e305, huge.nextafter(0.0))
-  search = FloatSearch { from: -huge, to: huge, tolerance, guess: 0.0, step: tiny }
-  run = search.run(x => if x <= jump { -1.0 } else { 1.0 }, 0.0)
-  (low, high) = ends(run.answer())
-  expect low <= jump < high and is_narrow(low, high, tolerance)
-  expect run.tried.size < float_guess_evaluation_limit(-huge, huge, tolerance)
-}
-
 // These are the README's figures.
 test "a guess costs more the further off it is" {
   (error, average) = each((0.1, 7), (10.0, 17), (1e3, 36), (1e6, 73))
@@ -356,46 +219,4 @@ test "endpoints that are already close enough leave nothing to narrow" (seed: u6
   run = search.run(x => if x <= jump { -1.0 } else { 1.0 }, 0.0)
   (below, above) = ends(run.answer())
   expect below <= jump < above and run.tried.size <= 6
-}
-
-fn logistic(x: F64) -> F64 { x.exp() / (1.0 + x.exp()) }
-
-// The search narrows to this bracket at this cost, by the same points as from -1e12 to 1e12.
-fn expect_across_every_float(
-  f: fn(F64) -> F64,
-  target: F64,
-  guess: F64,
-  bracket: (F64, F64),
-  cost: Int,
-) {
-  run = FloatSearch { from: -huge, to: huge, tolerance: coarse_relative, guess }.run(f, target)
-  expect run.outcome is :answered(:narrowed(_))
-  expect ends(run.answer()) == bracket and run.tried.size == cost
-  expect run
-    == FloatSearch { from: -1e12, to: 1e12, tolerance: coarse_relative, guess }.run(f, target)
-}
-
-test "endpoints that span every float don't lose a pair of crossings" {
-  expect_across_every_float(x => (x - 1e7) * (x - 1e11), 0.0, 0.0, (9_994_240.0, 10_002_432.0), 52)
-}
-
-test "endpoints that span every float don't lead to where the function overflows" {
-  expect_across_every_float(x => logistic(x / 1e7), 0.9, 0.0, (21_970_944.0, 21_987_328.0), 57)
-}
-
-test "endpoints that span every float don't cost more" {
-  expect_across_every_float(x => x * x * x, 2e26, 10.0, (584_581_120.0, 585_105_408.0), 66)
-}
-
-test "a doubling that there's room for isn't skipped" {
-  (from, to, tolerance) = (-99_999.0, (3.0).ldexp(63), Tolerance { relative: 0.01 })
-  expect float_guess_evaluation_limit(from, to, tolerance) == 120
-
-  run = FloatSearch { from, to, tolerance, guess: 1.0, step: 3.0 }.run(
-    x => (x - 2e7) * (x - 3e7),
-    0.0,
-  )
-  expect run.tried.find(12_582_913.0) is some(at) and run.tried[at + 1] == 25_165_825.0
-  expect run.outcome is :answered(:narrowed(_))
-  expect ends(run.answer()) == (19_922_944.0, 20_054_016.0) and run.tried.size == 48
 }

@@ -4,7 +4,8 @@ import crossing {
   find_float_best_from_guess, find_float_from_guess, find_int, find_int_from_guess,
   float_best_evaluation_limit, float_evaluation_limit, float_guess_evaluation_limit, unlimited,
 }
-import ./helpers { fine }
+import random
+import ./helpers { fine, tiny, wild, wild_tolerance }
 
 pub type Outcome<X, Y> = answered(Answer<X, Y>) | failed(Problem)
 
@@ -108,4 +109,13 @@ fn FloatSearch.find(self, f: fn(F64) -> F64, target: F64) -> Answer<F64, F64> {
 fn FloatSearch.find_best(self, f: fn(F64) -> F64, target: F64) -> Estimate {
   guess = @guess else return find_float_best(f, target, @from, @to, @tolerance, @budget)
   find_float_best_from_guess(f, target, @from, @to, @tolerance, guess, @step, @budget)
+}
+
+// Returns a valid float search from a guess, at any scale.
+pub fn wild_guess_search(edit rng: random.Rng) -> FloatSearch {
+  scale = rng.below(2098) - 1073
+  (from, to) = (wild(edit rng, scale), wild(edit rng, scale))
+  guess = wild(edit rng, scale).clamp(min(from, to), max(from, to))
+  step = max(wild(edit rng, scale - rng.below(60)).abs(), tiny)
+  FloatSearch { from, to, tolerance: wild_tolerance(edit rng, from, to), guess, step }
 }
