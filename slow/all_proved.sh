@@ -4,14 +4,8 @@
 #
 # The package's own proof doesn't show this. There, code that a claim calls is taken to return, but
 # an importer has to prove that it does.
-set -eu
-
-package=$PWD
-work=$(mktemp -d)
-trap 'rm -rf "$work"' EXIT
-cd "$work"
-stet new . tool empty > /dev/null
-stet add "$package" local/crossing
+. test/common.sh
+add_package
 
 # All of proved.stet, as the program's own. It can name the rounding checks, but not import them.
 sed -e 's|\./crossing|local/crossing|' \
@@ -21,7 +15,7 @@ echo 'fn main() {}' >> src/main.stet
 stet release -o out/main
 
 # What the float searches themselves claim, under the promise about panics that callers can make.
-cat > src/main.stet << 'END'
+release << 'END'
 must only panic explicitly
 
 import local/crossing {
@@ -169,11 +163,10 @@ fn main() {
   _ = guessed_best(x => x * x, 2.0, 0.0, 200.0, t, 10.0, 1.0, 100)
 }
 END
-stet release -o out/main
 out/main
 
 # What the integer searches claim, in a program that forbids panics.
-cat > src/main.stet << 'END'
+release << 'END'
 must not panic
 
 import local/crossing { Answer, Bracket, is_smaller, is_stopped_on_hit, is_true_of, is_within }
@@ -201,10 +194,9 @@ fn main() {
   for guess in [none, some(50)] { _ = search(n => n / 3, 20, 200, 1, guess) catch _ { return } }
 }
 END
-stet release -o out/main
 
 # Claims about the calls of the program's own function, within the limit that README.md gives.
-cat > src/main.stet << 'END'
+release << 'END'
 import local/crossing { Tolerance }
 
 fn square(x: F64) -> F64 { x * x }
@@ -220,4 +212,3 @@ fn search(target: F64) {
 
 fn main() { search(2.0) }
 END
-stet release -o out/main

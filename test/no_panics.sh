@@ -1,17 +1,11 @@
 #!/bin/sh
 # A new program that forbids all panics can release both integer searches.
-set -eu
-
-package=$PWD
-work=$(mktemp -d)
-trap 'rm -rf "$work"' EXIT
-cd "$work"
-stet new . tool empty > /dev/null
-stet add "$package" local/crossing
+. test/common.sh
+add_package
 
 for search in 'find_int(n => n / 3, target, 200, 1)' \
     'find_int_from_guess(n => n / 3, target, 200, 1, 50)'; do
-  cat > src/main.stet << END
+  release << END
 must not panic
 
 import local/crossing
@@ -23,12 +17,11 @@ fn hit(target: Int) -> Int? {
 
 fn main() { Console.print("{hit(20) else 0}") }
 END
-  stet release -o out/main
-  [ "$(out/main)" = 62 ]
+  expect_output 62 out/main
 done
 
 # So can one whose arguments the release can't know, with each type of value that the proofs cover.
-cat > src/main.stet << 'END'
+release << 'END'
 must not panic
 
 import local/crossing { Answer }
@@ -55,8 +48,7 @@ fn main() {
   search(n => n > 7, true)
 }
 END
-stet release -o out/main
 greatest=9223372036854775807
-[ "$(out/main -9223372036854775808 $greatest $greatest 1 1000)" = "60 60 (66, 198)
+expect_output "60 60 (66, 198)
 0..1 0..1 (66, 198)
-8 8 (66, 198)" ]
+8 8 (66, 198)" out/main -9223372036854775808 $greatest $greatest 1 1000
