@@ -168,16 +168,19 @@ fn narrow_float<E>(
     evaluate_float.calls.size == spare < float_evaluation_limit(start.x, end.x, tolerance) - 2
   }
 
-  claim if succeeds { result.used == evaluate_float.calls.size }
+  claim if succeeds {
+    result.used == evaluate_float.calls.size and 0 <= result.used <= spare
+  }
+
+  claim if succeeds { evaluate_float never failed }
   claim evaluate_float.calls.size <= spare
   claim evaluate_float.calls.size <= float_evaluation_limit(start.x, end.x, tolerance) - 2
   claim before evaluate_float(_, x) {
     is_inside(x, start.x, end.x) and every evaluate_float(_, earlier) returned _ { earlier != x }
   }
 
-  // Nothing inside the final bracket has been tried.
   claim if succeeds and result.answer is :narrowed(bracket) | :out_of_budget(bracket) {
-    every evaluate_float(_, x) returned _ { not is_inside(x, bracket.below.x, bracket.above.x) }
+    is_untried_between(bracket.below.x, bracket.above.x)
   }
 
   claim if fails Problem(problem) {

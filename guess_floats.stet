@@ -72,11 +72,7 @@ pub fn find_float_from_guess<E>(
     }
   }
 
-  claim if fails Problem(:still_widening_float(low, high)) {
-    (every evaluate_float(_, x) returned _ { low <= x <= high })
-      and (any evaluate_float(_, x) returned _ { x == low })
-      and (any evaluate_float(_, x) returned _ { x == high })
-  }
+  claim if fails Problem(:still_widening_float(low, high)) { is_span_tried(low, high) }
 
   // The first NaN ends the search, and is reported.
   claim before evaluate_float(_, _) { evaluate_float never failed }
@@ -102,12 +98,14 @@ inline fn float_search_for_best_from_guess<E>(
   budget: Int,
 ) -> FloatAnswerForBest fails Problem | E {
   // The limit always has room for a best point.
-  claim if succeeds {
-    result.used == evaluate_float.calls.size < float_guess_evaluation_limit(from, to, tolerance)
+  claim if float_guess_evaluation_limit(from, to, tolerance) returns limit {
+    evaluate_float.calls.size < limit
   }
 
+  claim if succeeds { result.used == evaluate_float.calls.size }
+  claim if succeeds { evaluate_float never failed }
   claim if succeeds and result.answer is :narrowed(bracket) | :out_of_budget(bracket) {
-    every evaluate_float(_, x) returned _ { not is_inside(x, bracket.below.x, bracket.above.x) }
+    is_untried_between(bracket.below.x, bracket.above.x)
   }
 
   ordinary_limit = float_evaluation_limit(from, to, tolerance)
@@ -137,13 +135,14 @@ fn check_guess(from: F64, to: F64, guess: F64, step: F64) fails Problem {
 // Returns a stride that's within the tolerance on either side of x. A shorter one would be wasted.
 fn Tolerance.least_stride(self, x: F64) -> F64 { max(@absolute, @relative * x.abs() / 2.0) }
 
-// Narrowing from `a` to `b` has to fit in the endpoints' own limit, which is all that's kept for
-// it.
+// Only the endpoints' own limit is kept for narrowing, so narrowing from `a` to `b` has to fit it.
 inline fn check_inner_limit(from: F64, to: F64, a: F64, b: F64, tolerance: Tolerance, limit: Int)
     fails Problem {
   proved require from.is_finite(), to.is_finite(), tolerance.is_valid()
   proved require is_between(a, from, to), is_between(b, from, to)
   proved require limit == float_evaluation_limit(from, to, tolerance)
+
+  claim succeeds and float_evaluation_limit(a, b, tolerance) <= limit
 
   proof inner_limit_is_no_more(from, to, a, b, tolerance)
   if float_evaluation_limit(a, b, tolerance) > limit {

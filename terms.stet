@@ -103,6 +103,18 @@ spec fn is_new_place(x: F64, from: F64, to: F64) -> Bool {
   }
 }
 
+// A float search hasn't tried any place that's strictly between these two.
+spec fn is_untried_between(a: F64, b: F64) -> Bool {
+  every evaluate_float(_, x) returned _ { not is_inside(x, a, b) }
+}
+
+// These are the lowest and highest places that a float search has tried.
+spec fn is_span_tried(low: F64, high: F64) -> Bool {
+  (every evaluate_float(_, x) returned _ { low <= x <= high })
+    and (any evaluate_float(_, x) returned _ { x == low })
+    and (any evaluate_float(_, x) returned _ { x == high })
+}
+
 // What's really wrong with a search that fails with this problem, for the problems that integers
 // and floats share.
 spec fn is_true_problem<X: Plain, Y: Ordered, E>(

@@ -5,7 +5,7 @@ part of crossing
 import ./internals/strides { Strides }
 
 // What widening found, and how many evaluations it took. A straddle's two points are in order from
-// `from` to `to`, and nothing between them has been tried.
+// `from` to `to`.
 type Widened = hit(Point<F64, F64>, Int) | straddle(Point<F64, F64>, Point<F64, F64>, Int)
 
 // One side of the guess. `last` is its outermost point so far, and `end` is its endpoint.
@@ -26,9 +26,36 @@ inline fn widen_float<E>(
 ) -> Widened fails Problem | E {
   proved require not target.is_nan(), is_between(guess, from, to), room >= 3, budget >= 1
 
-  // A straddle that's as wide as the endpoints has only cost two evaluations.
+  claim evaluate_float.calls.size <= min(room, budget)
+  claim if succeeds and result is :hit(_, used) | :straddle(_, _, used) {
+    used == evaluate_float.calls.size and 1 <= used <= min(room, budget)
+  }
+
+  claim if succeeds { evaluate_float never failed }
+  claim if succeeds and result is :hit(point, _) {
+    identical(point.value, f(point.x)) and point.value == target and is_between(point.x, from, to)
+  }
+
+  claim if succeeds and result is :straddle(near, far, _) {
+    near.value == f(near.x) and far.value == f(far.x) and is_inside(target, near.value, far.value)
+  }
+
+  // A straddle is inside the endpoints, and only as wide as they are if it cost two evaluations.
   claim if succeeds and result is :straddle(near, far, used) {
-    used == 2 or near.x != from or far.x != to
+    (from <= near.x <= far.x <= to or from >= near.x >= far.x >= to)
+      and (near.x != far.x or from == to)
+      and (near.x != from or far.x != to or used == 2)
+      and is_untried_between(near.x, far.x)
+  }
+
+  claim if fails Problem(problem) {
+    match problem {
+      :nan_at_float(x) => is_between(x, from, to) and f(x).is_nan()
+      :still_widening_float(low, high) => {
+        evaluate_float.calls.size == budget < room and is_span_tried(low, high)
+      }
+      else => is_true_problem(problem, f, target, from, to)
+    }
   }
 
   // A zero takes the sign of an endpoint that it equals, so that one evaluation does for both.
