@@ -1,10 +1,7 @@
 // This file is only here for its proofs, and the package's users can't import it. A generic search
 // is proved for the types and functions that it's given, so these give it any function at all.
-import ./crossing {
-  Answer, Bracket, Tolerance, find_float, find_float_from_guess, find_int, find_int_from_guess,
-  int_guess_evaluation_limit, is_between, is_narrow, rounding_broke_order, rounding_widened_part,
-  float_guess_evaluation_limit, Estimate, find_float_best, find_float_best_from_guess,
-}
+
+part proved_imports
 
 pub fn search_ints_by_ints(f: fn(Int) -> Int, target: Int, from: Int, to: Int, budget: Int?) {
   _ = search_ints(f, target, from, to, budget)
@@ -52,9 +49,9 @@ fn search_ints<Y: Ordered + Plain>(
   claim never panics
 
   if budget is some(most) {
-    find_int(f, target, from, to, most)
+    crossing.find_int(f, target, from, to, most)
   } else {
-    find_int(f, target, from, to)
+    crossing.find_int(f, target, from, to)
   }
 }
 
@@ -80,7 +77,7 @@ fn guess_ints<Y: Ordered + Plain>(
   spec from = search.from
   spec to = search.to
   spec is_valid = is_between(search.guess, from, to) and search.step > 0
-  spec can_finish = is_valid and search.budget >= int_guess_evaluation_limit(from, to)
+  spec can_finish = is_valid and search.budget >= crossing.int_guess_evaluation_limit(from, to)
 
   // With a function that's never NaN, it finds a crossing whenever the endpoints straddle one.
   claim if can_finish and straddles(f, target, from, to) and is_never_nan(f) {
@@ -90,12 +87,14 @@ fn guess_ints<Y: Ordered + Plain>(
   // For a monotone function, it gives the ordinary search's answer, and fails if that does.
   claim if can_finish and is_monotone(f, min(from, to), max(from, to)) {
     succeeds == straddles(f, target, from, to)
-      and if succeeds { result == find_int(f, target, from, to) }
+      and if succeeds { result == crossing.find_int(f, target, from, to) }
   }
 
   claim never panics
 
-  find_int_from_guess(f, target, search.from, search.to, search.guess, search.step, search.budget)
+  crossing.find_int_from_guess(
+    f, target, search.from, search.to, search.guess, search.step, search.budget,
+  )
 }
 
 // With a function that's never NaN, the search is refused exactly when something is wrong with it.
@@ -118,9 +117,9 @@ pub fn search_floats(
     succeeds == (is_valid and straddles(f, target, from, to))
   }
 
-  claim never panics except [rounding_broke_order]
+  claim never panics except [crossing.rounding_broke_order]
 
-  find_float(f, target, from, to, tolerance, budget)
+  crossing.find_float(f, target, from, to, tolerance, budget)
 }
 
 // With a function that's never NaN, it finds a crossing whenever the endpoints straddle one.
@@ -135,16 +134,17 @@ pub fn guess_floats(
   budget: Int,
 ) -> Answer<F64, F64> {
   spec is_valid = is_between(guess, from, to) and step.is_finite() and step > 0.0
-  spec can_finish =
-    is_valid and float_guess_evaluation_limit(from, to, tolerance) returns limit and budget >= limit
+  spec can_finish = is_valid
+    and crossing.float_guess_evaluation_limit(from, to, tolerance) returns limit
+    and budget >= limit
 
   claim if can_finish and straddles(f, target, from, to) and is_never_nan(f) {
     succeeds and result is not :out_of_budget(_)
   }
 
-  claim never panics except [rounding_broke_order, rounding_widened_part]
+  claim never panics except [crossing.rounding_broke_order, crossing.rounding_widened_part]
 
-  find_float_from_guess(f, target, from, to, tolerance, guess, step, budget)
+  crossing.find_float_from_guess(f, target, from, to, tolerance, guess, step, budget)
 }
 
 // With a function that's never NaN, asking for a best point doesn't change which searches succeed.
@@ -157,12 +157,12 @@ pub fn search_floats_for_best(
   budget: Int,
 ) -> Estimate {
   claim if is_never_nan(f) {
-    succeeds == (find_float(f, target, from, to, tolerance, budget) returns _)
+    succeeds == (crossing.find_float(f, target, from, to, tolerance, budget) returns _)
   }
 
-  claim never panics except [rounding_broke_order]
+  claim never panics except [crossing.rounding_broke_order]
 
-  find_float_best(f, target, from, to, tolerance, budget)
+  crossing.find_float_best(f, target, from, to, tolerance, budget)
 }
 
 pub fn guess_floats_for_best(
@@ -177,12 +177,14 @@ pub fn guess_floats_for_best(
 ) -> Estimate {
   claim if is_never_nan(f) {
     succeeds
-      == (find_float_from_guess(f, target, from, to, tolerance, guess, step, budget) returns _)
+      == (crossing.find_float_from_guess(
+        f, target, from, to, tolerance, guess, step, budget,
+      ) returns _)
   }
 
-  claim never panics except [rounding_broke_order, rounding_widened_part]
+  claim never panics except [crossing.rounding_broke_order, crossing.rounding_widened_part]
 
-  find_float_best_from_guess(f, target, from, to, tolerance, guess, step, budget)
+  crossing.find_float_best_from_guess(f, target, from, to, tolerance, guess, step, budget)
 }
 
 // The terms of these claims.

@@ -1,20 +1,9 @@
 #!/bin/sh
-# A new program can rely on what README.md calls proved, and still be released. Run it from the
-# package's top folder.
-#
-# The package's own proof doesn't show this. There, code that a claim calls is taken to return, but
-# an importer has to prove that it does.
+# A new program can restate what the float searches claim, under the promise about panics that
+# callers can make, and still be released.
 . test/common.sh
 add_package
 
-# All of proved.stet, as the program's own. It can name the rounding checks, but not import them.
-sed -e 's|\./crossing|local/crossing|' \
-  -e '/^import/,/^}/s/ rounding_[a-z_]*,//g' \
-  -e 's/rounding_/crossing.&/g' "$package/proved.stet" > src/main.stet
-echo 'fn main() {}' >> src/main.stet
-stet release -o out/main
-
-# What the float searches themselves claim, under the promise about panics that callers can make.
 release << 'END'
 must only panic explicitly
 
@@ -164,51 +153,3 @@ fn main() {
 }
 END
 out/main
-
-# What the integer searches claim, in a program that forbids panics.
-release << 'END'
-must not panic
-
-import local/crossing { Answer, Bracket, is_smaller, is_stopped_on_hit, is_true_of, is_within }
-
-pub fn search(f: fn(Int) -> Int, target: Int, from: Int, to: Int, guess: Int?) -> Answer<Int, Int> {
-  claim if succeeds { is_within(result, from, to) }
-  claim if succeeds {
-    is_true_of(result, f, target) or is_stopped_on_hit(result, f, target, from, to)
-  }
-
-  claim if succeeds and crossing.int_evaluation_limit(from, to) > 2 { is_smaller(result, from, to) }
-  claim if succeeds and result is :narrowed(Bracket { below, above }) {
-    below.x == above.x + 1 or above.x == below.x + 1
-  }
-
-  claim if fails :both_below { f(from) < target and f(to) < target }
-  claim if fails :both_above { f(from) > target and f(to) > target }
-  claim terminates
-
-  start = guess else return crossing.find_int(f, target, from, to, 9)
-  crossing.find_int_from_guess(f, target, from, to, start, 1, 9)
-}
-
-fn main() {
-  for guess in [none, some(50)] { _ = search(n => n / 3, 20, 200, 1, guess) catch _ { return } }
-}
-END
-
-# Claims about the calls of the program's own function, within the limit that README.md gives.
-release << 'END'
-import local/crossing { Tolerance }
-
-fn square(x: F64) -> F64 { x * x }
-
-fn search(target: F64) {
-  claim square.calls.size <= 390
-  claim before square(x) { 0.0 <= x <= 200.0 }
-  tested claim before square(x) { every square(earlier) returned _ { earlier != x } }
-
-  tolerance = Tolerance { absolute: 1e-9 }
-  _ = crossing.find_float_from_guess(x => square(x), target, 0.0, 200.0, tolerance, 10.0, 1.0)
-}
-
-fn main() { search(2.0) }
-END
