@@ -9,9 +9,13 @@ name=$(sed -n 's|.*`stet add PATH/TO/crossing \([^`]*\)`.*|\1|p' "$package/READM
 add_package "${name:?README.md gives no name}" > added.txt 2>&1 || { cat added.txt >&2; exit 1; }
 if grep "Stet's own" added.txt >&2; then exit 1; fi
 
-# The example builds under that name, and prints what its comments say.
-sed -n '/^```stet$/,/^```$/{/^```/!p;}' "$package/README.md" > src/main.stet
-expect_output "$(sed -n 's|.*Console.print(.*)  // ||p' src/main.stet)" stet run
+# Each example builds under that name, and prints what its comments say.
+awk '/^```/ { is_code = /stet$/; count += is_code; next } is_code { print > ("example" count ".txt") }' \
+  "$package/README.md"
+for example in example*.txt; do
+  cp "$example" src/main.stet
+  expect_output "$(sed -n 's|.*Console.print(.*)  // ||p' src/main.stet)" stet run
+done
 
 # A program that searches for crossings is likely to use Stet's `math` too.
 cat > src/main.stet << END
